@@ -1,0 +1,32 @@
+// The routes for teams and their budgets.
+import json { Json }
+import server/http { Created, Reply, Request, Response, Staff }
+import server/private_rows { Private }
+import server/verbs { Verbs }
+import ./budget { Budget, Millionths }
+import ./state { database, Name, Team }
+
+pub fn add_routes(edit router: http.Router<Text>) { router.write("POST /teams", create) }
+
+data TeamView is Json { id: Text, name: Text, granted: Int, spent: Int, budget: Int }
+
+fn view(id: Str, team: Team) -> TeamView {
+  TeamView {
+    id,
+    name: team.name,
+    granted: team.budget.granted,
+    spent: team.budget.spent,
+    budget: team.budget.available(),
+  }
+}
+
+data NewTeam is Json { name: Name, granted: Millionths }
+
+fn create(analyst: Staff<Text>, request: Request, new: NewTeam) -> Response {
+  database.write(request, analyst, (state, tx) => {
+    id = tx.new_id()
+    team = Team { name: new.name, budget: Budget { granted: new.granted } }
+    state.teams.insert(id, Private(id, team))
+    Created(view(id, team)).respond()
+  })
+}
