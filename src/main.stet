@@ -9,14 +9,21 @@ import server/auth
 import server/config
 import server/http
 import server/members
+import server/private_rows
 import server/saved_state
+import ./access
 import ./accounts
+import ./member_routes
 import ./state { analyst_role, database }
 import ./team_routes
+
+// A team's rows can be read only for an analyst or for one of its members.
+claim never uses private_rows.read_as except [access.admit]
 
 fn add_routes(edit router: http.Router<Text>) {
   accounts.add_routes(edit router)
   team_routes.add_routes(edit router)
+  member_routes.add_routes(edit router)
   router.health("/healthz", () => true)
 }
 

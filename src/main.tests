@@ -1,4 +1,7 @@
 // These tests run the real server on a simulated network, disk and clock.
+import json
+import server/access_test { Customer }
+import server/request_search
 import server/scenarios { Reply, TestClient, anonymous, as_user, kill, start }
 
 with scenarios
@@ -13,6 +16,28 @@ fn enter(path: Str, name: Str) -> Reply {
 
 fn log_in_analyst() -> TestClient { as_user("ada").with_login(enter("/login", "ada")) }
 
+// Signs someone up and gives them a role. Returns their client and their membership's path.
+fn appoint(analyst: TestClient, team_path: Str, name: Str, role: Str) -> (TestClient, Text) {
+  joined = enter("/join", name)
+  path = "{team_path}/members/{joined.text_at("id")}"
+  expect analyst.put(path, json.object().put("role", role).finish()).status() == 200
+  (as_user(name).with_login(joined), path)
+}
+
+data Crew { path: Text, analyst: TestClient, manager: TestClient, pipeline: TestClient }
+
+// Makes a team that has a budget of 100,000, a manager and a pipeline.
+fn new_crew(name: Str) -> Crew {
+  analyst = log_in_analyst()
+  team = analyst.post("/teams", json.object().put("name", name).put("granted", 100_000).finish())
+  path = "/teams/{team.text_at("id")}"
+  (manager, _) = appoint(analyst, path, "{name}-manager", "manager")
+  (pipeline, _) = appoint(analyst, path, "{name}-pipeline", "pipeline")
+  Crew { path, analyst, manager, pipeline }
+}
+
+fn Crew.budget(self) -> Int { @manager.get(@path).int_at("budget") }
+
 test "only an analyst makes a team, with a budget of whole millionths" {
   with_server(() => {
     (analyst, stranger) = (log_in_analyst(), as_user("sam").with_login(enter("/join", "sam")))
@@ -26,4 +51,54 @@ test "only an analyst makes a team, with a budget of whole millionths" {
       expect analyst.post("/teams", body.replace("50000", bad)).status() == 400
     }
   })
+}
+
+test "members see their own teams, and an analyst sees them all" {
+  with_server(() => {
+    (red, blue) = (new_crew("red"), new_crew("blue"))
+    expect red.budget() == 100_000 and red.manager.get(blue.path).status() == 404
+    mine = red.pipeline.get("/teams")
+    expect mine.int_at("items.size") == 1 and mine.text_at("items.0.name") == "red"
+
+    first = red.analyst.get("/teams?limit=1")
+    second = red.analyst.get("/teams?limit=1&from={first.text_at("next")}")
+    expect [first.text_at("items.0.name"), second.text_at("items.0.name")].sorted()
+      == ["blue", "red"]
+  })
+}
+
+test "a role is given to an account that exists, and ends when it's taken away" {
+  with_server(() => {
+    red = new_crew("red")
+    (sam, membership) = appoint(red.analyst, red.path, "sam", "manager")
+    expect sam.get("{red.path}/members").int_at("items.size") == 3
+    expect sam.put(membership, `{"role":"pipeline"}`).status() == 403
+    expect red.analyst.put("{red.path}/members/nobody", `{"role":"manager"}`).status() == 404
+
+    expect red.analyst.delete(membership).status() == 204
+    expect red.analyst.delete(membership).status() == 404
+    expect sam.get(red.path).status() == 404 and sam.get("/teams").int_at("items.size") == 0
+  })
+}
+
+// The next two tests find each route by themselves. If one can't make a request work, send that
+// route one here.
+fn set_up_customer(name: Str) -> Customer {
+  crew = new_crew(name)
+  (spare, membership) = appoint(crew.analyst, crew.path, "{name}-spare", "manager")
+  Customer {
+    people: [crew.manager, crew.pipeline],
+    staff: [crew.analyst],
+    staff_only: ["POST /teams", "PUT DELETE /teams/:team/members/:member"],
+    leavers: [(spare, crew.analyst.new_request("DELETE", membership, ""))],
+  }
+}
+
+test "each route keeps teams apart" {
+  set_time_limit(5m)
+  access_test.run(with_server, set_up_customer)
+}
+
+test "no sequence of requests breaks a rule" (seed: request_search.Seed) {
+  request_search.run(with_server, seed, set_up_customer)
 }

@@ -11,8 +11,22 @@ pub type Name = Text where 1 <= it.char_count() <= 200, "must have 1 to 200 char
 
 pub data Team { name: Name, budget: Budget }
 
+// A member has one role in a team, so whoever stakes on a test can't also report its results.
+pub type Role = manager | pipeline
+
+pub data RoleIndexes { member: store.Index<Text> }
+
+pub RoleIndexes is store.Indexes<(Text, Text), Role> {
+  fn add_keys(edit self, key: (Text, Text), _role: Role) { @member.add(key.1) }
+}
+
 // The owner of each `Private` row is the id of its team.
-pub type State { pub teams: store.Table<Text, Private<Team>> = store.Table() }
+pub type State {
+  pub teams: store.Table<Text, Private<Team>> = store.Table(),
+  // By team and member.
+  pub roles: store.Table<(Text, Text), Role, store.InMemory, RoleIndexes> = store.Table(),
+}
+
 pub State is store.Tables
 
 pub const database = saved_state.Database<State>.new()
@@ -22,10 +36,13 @@ pub State is saved_state.Stored {
 
   // This runs after every change, whichever route made it. If a rule is broken, nothing is saved.
   fn rules(before: State, after: State, edit tx: Tx) {
-    State { teams } = after  // A new table won't compile until it's listed here.
+    State { teams, roles } = after  // A new table won't compile until it's listed here.
     is_analyst = tx.role >= analyst_role
 
     by_analyst = teams.all_changes(before.teams, (_, _, _) => is_analyst)
     tx.guard_rule("only an analyst grants budget", by_analyst)
+
+    appointed = roles.all_changes(before.roles, (_, _, _) => is_analyst)
+    tx.guard_rule("only an analyst gives or takes a role", appointed)
   }
 }

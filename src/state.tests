@@ -20,3 +20,12 @@ test "only an analyst grants budget" {
   expect broken_rule(State {}, "manager", state => state.set_budget(9))
     == "only an analyst grants budget"
 }
+
+test "only an analyst gives or takes a role" {
+  var before = State {}
+  before.roles.put(("red", "manager"), :manager)
+  rule = "only an analyst gives or takes a role"
+  expect broken_rule(before, "analyst", state => state.roles.remove(("red", "manager"))) == ""
+  expect broken_rule(before, "manager", state => state.roles.remove(("red", "manager"))) == rule
+  expect broken_rule(before, "manager", state => state.roles.put(("red", "sam"), :pipeline)) == rule
+}

@@ -1,12 +1,18 @@
 // The routes for teams and their budgets.
 import json { Json }
-import server/http { Created, Reply, Request, Response, Staff }
+import server/http { Created, Reply, Request, Response, SignedIn, Staff }
 import server/private_rows { Private }
 import server/verbs { Verbs }
+import ./access
+import ./paging { Listing, Wanted }
 import ./budget { Budget, Millionths }
 import ./state { database, Name, Team }
 
-pub fn add_routes(edit router: http.Router<Text>) { router.write("POST /teams", create) }
+pub fn add_routes(edit router: http.Router<Text>) {
+  router.write("POST /teams", create)
+  router.read("GET /teams", list)
+  router.read("GET /teams/:team", show)
+}
 
 data TeamView is Json { id: Text, name: Text, granted: Int, spent: Int, budget: Int }
 
@@ -28,5 +34,19 @@ fn create(analyst: Staff<Text>, request: Request, new: NewTeam) -> Response {
     team = Team { name: new.name, budget: Budget { granted: new.granted } }
     state.teams.insert(id, Private(id, team))
     Created(view(id, team)).respond()
+  })
+}
+
+fn list(caller: SignedIn<Text>, request: Request, wanted: Wanted) -> Listing<TeamView> {
+  database.read(request, state => {
+    ids = access.visible_teams(state, caller, wanted.from, wanted.limit)
+    items = ids.items.map(id => view(id, access.team(state, access.viewer_for(state, caller, id))))
+    Listing { items, next: ids.next }
+  })
+}
+
+fn show(caller: SignedIn<Text>, request: Request, team: Str) -> TeamView {
+  database.read(request, state => {
+    view(team, access.team(state, access.viewer_for(state, caller, team)))
   })
 }

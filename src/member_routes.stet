@@ -1,0 +1,65 @@
+// The routes that say who a team's managers and pipelines are.
+import error
+import json { Json }
+import server/http { Request, Response, SignedIn, Staff }
+import server/verbs { Verbs }
+import ./access
+import ./paging { Listing, Wanted }
+import ./state { database, Role }
+
+pub fn add_routes(edit router: http.Router<Text>) {
+  router.read("GET /teams/:team/members", list)
+  router.write("PUT /teams/:team/members/:member", appoint)
+  router.write("DELETE /teams/:team/members/:member", dismiss)
+}
+
+data MemberView is Json { id: Text, name: Text, role: Role }
+
+fn list(
+  caller: SignedIn<Text>,
+  request: Request,
+  team: Str,
+  wanted: Wanted,
+) -> Listing<MemberView> {
+  page = database.read(request, state => {
+    viewer = access.viewer_for(state, caller, team)
+    rows = state.roles.all().under(viewer.team_id())
+    rows.page(wanted.from, wanted.limit, ((_, id), role) => (id, role))
+  })
+
+  accounts = database.members()
+  items = page.items.map(((id, role)) => {
+    account = accounts.get(id) else panic("accounts are never removed")
+    MemberView { id, name: account.name, role }
+  })
+
+  Listing { items, next: page.next }
+}
+
+data Appointment is Json { role: Role }
+
+// A member is named by their account's id, since anyone may sign up under any free name.
+fn appoint(
+  analyst: Staff<Text>,
+  request: Request,
+  team: Str,
+  member: Str,
+  appointment: Appointment,
+) -> Response {
+  database.write(request, analyst, (state, tx) => {
+    viewer = access.writer_for(state, tx, team)
+    name = copy error.found(tx.members.get(member)).name
+    state.roles.put((viewer.team_id(), member), appointment.role)
+    http.json_of(200, MemberView { id: member, name, role: appointment.role })
+  })
+}
+
+fn dismiss(analyst: Staff<Text>, request: Request, team: Str, member: Str) -> Response {
+  database.write(request, analyst, (state, tx) => {
+    viewer = access.writer_for(state, tx, team)
+    if not state.roles.has((viewer.team_id(), member)) { fail error.not_found() }
+    state.roles.remove((viewer.team_id(), member))
+    tx.withhold_stored_responses(member)
+    http.empty(204)
+  })
+}
