@@ -7,3 +7,11 @@ pub type Millionths = Int where 0 <= it <= 1_000_000_000_000
 pub data Budget { granted: Millionths, spent: Millionths = 0 } where spent <= granted
 
 pub fn Budget.available(self) -> Millionths { @granted - @spent }
+
+// Returns none if the team has already spent more than `granted`.
+pub fn Budget.with_grant(self, granted: Millionths) -> Budget? {
+  claim (result is none) == (granted < @spent)
+  claim if result is some(changed) { changed.granted == granted and changed.spent == @spent }
+
+  if granted < @spent { none } else { Budget { granted, spent: @spent } }
+}

@@ -81,6 +81,20 @@ test "a role is given to an account that exists, and ends when it's taken away" 
   })
 }
 
+test "an analyst sets a team's total grant, and it survives a crash" {
+  with_server(() => {
+    red = new_crew("red")
+    expect red.manager.put("{red.path}/grant", `{"granted":900000}`).status() == 403
+    for _ in 0..2 {
+      expect red.analyst.put("{red.path}/grant", `{"granted":150000}`).status() == 200
+    }
+
+    kill()
+    start([])
+    expect red.budget() == 150_000
+  })
+}
+
 // The next two tests find each route by themselves. If one can't make a request work, send that
 // route one here.
 fn set_up_customer(name: Str) -> Customer {
@@ -89,7 +103,11 @@ fn set_up_customer(name: Str) -> Customer {
   Customer {
     people: [crew.manager, crew.pipeline],
     staff: [crew.analyst],
-    staff_only: ["POST /teams", "PUT DELETE /teams/:team/members/:member"],
+    staff_only: [
+      "POST /teams",
+      "PUT /teams/:team/grant",
+      "PUT DELETE /teams/:team/members/:member",
+    ],
     leavers: [(spare, crew.analyst.new_request("DELETE", membership, ""))],
   }
 }

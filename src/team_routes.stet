@@ -1,4 +1,5 @@
 // The routes for teams and their budgets.
+import error
 import json { Json }
 import server/http { Created, Reply, Request, Response, SignedIn, Staff }
 import server/private_rows { Private }
@@ -12,6 +13,7 @@ pub fn add_routes(edit router: http.Router<Text>) {
   router.write("POST /teams", create)
   router.read("GET /teams", list)
   router.read("GET /teams/:team", show)
+  router.write("PUT /teams/:team/grant", set_grant)
 }
 
 data TeamView is Json { id: Text, name: Text, granted: Int, spent: Int, budget: Int }
@@ -48,5 +50,18 @@ fn list(caller: SignedIn<Text>, request: Request, wanted: Wanted) -> Listing<Tea
 fn show(caller: SignedIn<Text>, request: Request, team: Str) -> TeamView {
   database.read(request, state => {
     view(team, access.team(state, access.viewer_for(state, caller, team)))
+  })
+}
+
+data Grant is Json { granted: Millionths }
+
+// This sets the total and doesn't add to it, so a request that's sent twice grants once.
+fn set_grant(analyst: Staff<Text>, request: Request, team: Str, grant: Grant) -> Response {
+  database.write(request, analyst, (state, tx) => {
+    var changed = access.team(state, access.writer_for(state, tx, team))
+    changed.budget = changed.budget.with_grant(grant.granted)
+      else fail error.conflict("The team has already spent more than that.", code: "already_spent")
+    state.teams.put(team, Private(team, changed))
+    http.json_of(200, view(team, changed))
   })
 }
