@@ -4,6 +4,7 @@ import server/http { SignedIn }
 import server/private_rows { Private, Reader }
 import server/saved_state { Tx }
 import server/store
+import ./experiment { Experiment }
 import ./state { analyst_role, Role, State, Team }
 
 // Someone who may see one team: an analyst, or a member who has a role in it.
@@ -31,12 +32,23 @@ pub fn writer_for(state: State, tx: Tx, team: Str) -> Viewer {
 
 pub fn Viewer.team_id(self) -> Str { @reader.owner }
 
+// An analyst can't stake or report either, unless they have that role in the team.
+pub fn Viewer.must_be(self, role: Role) {
+  if @role != some(role) {
+    fail error.forbidden("Only the team's {role} may do that.", code: "wrong_role")
+  }
+}
+
 pub fn Viewer.open<T>(self, stored: Private<T>) -> read T {
   stored.read(@reader) else panic("a row is kept under the id of its own team")
 }
 
 pub fn team(state: State, viewer: Viewer) -> Team {
   viewer.open(error.found(state.teams.get(viewer.team_id())))
+}
+
+pub fn experiment(state: State, viewer: Viewer, id: Str) -> Experiment {
+  viewer.open(error.found(state.experiments.get((viewer.team_id(), id))))
 }
 
 // One page of the ids of the teams that the caller may see.

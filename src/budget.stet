@@ -15,3 +15,13 @@ pub fn Budget.with_grant(self, granted: Millionths) -> Budget? {
 
   if granted < @spent { none } else { Budget { granted, spent: @spent } }
 }
+
+// A negative amount gives back what was charged earlier. Returns none if the team can't afford it.
+pub fn Budget.after_charge(self, amount: Int) -> Budget? {
+  require amount >= -@spent
+
+  claim (result is none) == (amount > @granted - @spent)
+  claim if result is some(left) { left.granted == @granted and left.spent == @spent + amount }
+
+  if amount > @available() { none } else { Budget { granted: @granted, spent: @spent + amount } }
+}

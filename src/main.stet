@@ -13,17 +13,19 @@ import server/private_rows
 import server/saved_state
 import ./access
 import ./accounts
+import ./experiment_routes
 import ./member_routes
 import ./state { analyst_role, database }
 import ./team_routes
 
 // A team's rows can be read only for an analyst or for one of its members.
-claim never uses private_rows.read_as except [access.admit]
+claim never uses private_rows.read_as except [access.admit, state.State.rules]
 
 fn add_routes(edit router: http.Router<Text>) {
   accounts.add_routes(edit router)
   team_routes.add_routes(edit router)
   member_routes.add_routes(edit router)
+  experiment_routes.add_routes(edit router)
   router.health("/healthz", () => true)
 }
 

@@ -1,5 +1,6 @@
 // These tests run the real server on a simulated network, disk and clock.
 import json
+import tasks
 import server/access_test { Customer }
 import server/request_search
 import server/scenarios { Reply, TestClient, anonymous, as_user, kill, start }
@@ -37,6 +38,26 @@ fn new_crew(name: Str) -> Crew {
 }
 
 fn Crew.budget(self) -> Int { @manager.get(@path).int_at("budget") }
+
+// The first look is at 1,000 visitors in each arm, the second at 2,000, and so on.
+fn looks(stakes: [Int]) -> Text {
+  planned = List.filled_by(stakes.size, i => {
+    json.object().put("visitors", 1_000 * (i + 1)).put("stake", stakes[i]).finish()
+  })
+
+  "[{planned.join(",")}]"
+}
+
+fn new_experiment(looks_json: Str) -> Text { `{"name":"Green button","looks":` + looks_json + "}" }
+
+fn Crew.try_stake(self, stakes: [Int]) -> Reply {
+  @manager.post("{@path}/experiments", new_experiment(looks(stakes)))
+}
+
+// Returns the new experiment's path.
+fn Crew.stake(self, stakes: [Int]) -> Text {
+  "{@path}/experiments/{@try_stake(stakes).text_at("id")}"
+}
 
 test "only an analyst makes a team, with a budget of whole millionths" {
   with_server(() => {
@@ -95,11 +116,52 @@ test "an analyst sets a team's total grant, and it survives a crash" {
   })
 }
 
+test "a stake comes out of the budget at once, and can't be more than is left" {
+  with_server(() => {
+    red = new_crew("red")
+    shown = red.pipeline.get(red.stake([10_000, 30_000]))
+    expect shown.int_at("stake") == 40_000 and shown.int_at("looks.1.stake") == 30_000
+    expect red.budget() == 60_000
+
+    refused = red.try_stake([60_000, 1])
+    expect refused.status() == 409 and refused.text_at("error") == "over_budget"
+    expect red.try_stake([60_000]).status() == 201 and red.budget() == 0
+    expect red.analyst.put("{red.path}/grant", `{"granted":99999}`).status() == 409
+    expect red.analyst.get("{red.path}/experiments").int_at("items.size") == 2
+  })
+}
+
+test "a plan that makes no sense is refused, and so is anyone but a manager" {
+  with_server(() => {
+    red = new_crew("red")
+    bad_stakes: List<List<Int>> = [[], [0], [500, -1], [600_000, 400_001], List.filled(101, 1)]
+    for stakes in bad_stakes { expect red.try_stake(stakes).status() == 400 }
+
+    (path, body) = ("{red.path}/experiments", new_experiment(looks([5, 5])))
+    for bad in [body.replace("2000", "1000"), body.replace("1000", "0"), body.replace("5", "0.5")] {
+      expect red.manager.post(path, bad).status() == 400
+    }
+
+    expect red.pipeline.post(path, body).status() == 403
+    expect red.analyst.post(path, body).status() == 403
+    expect red.budget() == 100_000
+  })
+}
+
+test "managers who stake at the same time can't overdraw the budget" {
+  with_server(() => {
+    red = new_crew("red")
+    statuses = simulate(only: [], () => tasks.map_index(3, _ => red.try_stake([40_000]).status()))
+    expect statuses.sorted() == [201, 201, 409] and red.budget() == 20_000
+  })
+}
+
 // The next two tests find each route by themselves. If one can't make a request work, send that
 // route one here.
 fn set_up_customer(name: Str) -> Customer {
   crew = new_crew(name)
   (spare, membership) = appoint(crew.analyst, crew.path, "{name}-spare", "manager")
+  _ = crew.stake([10_000, 30_000])
   Customer {
     people: [crew.manager, crew.pipeline],
     staff: [crew.analyst],
@@ -108,6 +170,7 @@ fn set_up_customer(name: Str) -> Customer {
       "PUT /teams/:team/grant",
       "PUT DELETE /teams/:team/members/:member",
     ],
+    refused: [(crew.pipeline, "POST /teams/:team/experiments")],
     leavers: [(spare, crew.analyst.new_request("DELETE", membership, ""))],
   }
 }

@@ -3,11 +3,12 @@ import server/private_rows { Private }
 import server/saved_state { Tx }
 import server/store
 import ./budget { Budget }
+import ./experiment { Experiment, Name }
 
 // The account role of analysts, who oversee every team. Everyone else has role 0.
 pub const analyst_role = 1
 
-pub type Name = Text where 1 <= it.char_count() <= 200, "must have 1 to 200 characters"
+const max_experiments_per_team = 100_000
 
 pub data Team { name: Name, budget: Budget }
 
@@ -25,24 +26,64 @@ pub type State {
   pub teams: store.Table<Text, Private<Team>> = store.Table(),
   // By team and member.
   pub roles: store.Table<(Text, Text), Role, store.InMemory, RoleIndexes> = store.Table(),
+  // By team and id.
+  pub experiments: store.Table<(Text, Text), Private<Experiment>> = store.Table(),
 }
 
 pub State is store.Tables
 
 pub const database = saved_state.Database<State>.new()
 
+// The rules look at every team's rows. Nothing else may call this, as a claim in main.stet says.
+fn open<T>(stored: Private<T>) -> read T {
+  stored.read(private_rows.read_as(stored.owner)) else panic("an owner can read their own row")
+}
+
 pub State is saved_state.Stored {
   keeps_members = true
 
   // This runs after every change, whichever route made it. If a rule is broken, nothing is saved.
   fn rules(before: State, after: State, edit tx: Tx) {
-    State { teams, roles } = after  // A new table won't compile until it's listed here.
+    // A new table won't compile until it's listed here.
+    State { teams, roles, experiments } = after
     is_analyst = tx.role >= analyst_role
 
-    by_analyst = teams.all_changes(before.teams, (_, _, _) => is_analyst)
+    by_analyst = teams.all_changes(before.teams, (_, was, now) => {
+      is_analyst
+        or (was is some(a) and now is some(b) and open(a).budget.granted == open(b).budget.granted)
+    })
+
     tx.guard_rule("only an analyst grants budget", by_analyst)
 
     appointed = roles.all_changes(before.roles, (_, _, _) => is_analyst)
     tx.guard_rule("only an analyst gives or takes a role", appointed)
+
+    balanced = experiments.totals_match(
+      before.experiments,
+      key: row => row.owner,
+      amount: row => open(row).cost(),
+      totals: teams,
+      totals_before: before.teams,
+      total: row => open(row).budget.spent,
+    )
+
+    tx.guard_rule("a team has spent what its experiments cost", balanced)
+
+    by_manager = experiments.all_changes(before.experiments, ((team, _), _, _) => {
+      before.roles.get((team, tx.user_id)) == some(:manager)
+    })
+
+    tx.guard_rule("only a team's manager sets a stake", by_manager)
+
+    // An honest request can break this one, so it has a message, which is sent with a 409.
+    within_quota = experiments.all_changes(before.experiments, ((team, _), _, _) => {
+      experiments.count_under(team) <= max_experiments_per_team
+    })
+
+    tx.guard_rule(
+      "a team's experiments are within its quota",
+      within_quota,
+      message: "The team has too many experiments.",
+    )
   }
 }

@@ -11,8 +11,8 @@ fn broken_rule(before: State, user: Str, make_edit: fn(edit State)) -> Text {
   if tx.broken_rule is some(broken) { "{broken.text()}" } else { "" }
 }
 
-fn State.set_budget(edit self, granted: budget.Millionths) {
-  @teams.put("red", Private("red", Team { name: "Red", budget: Budget { granted } }))
+fn State.set_budget(edit self, granted: Int, spent: Int = 0) {
+  @teams.put("red", Private("red", Team { name: "Red", budget: Budget { granted, spent } }))
 }
 
 test "only an analyst grants budget" {
@@ -28,4 +28,52 @@ test "only an analyst gives or takes a role" {
   expect broken_rule(before, "analyst", state => state.roles.remove(("red", "manager"))) == ""
   expect broken_rule(before, "manager", state => state.roles.remove(("red", "manager"))) == rule
   expect broken_rule(before, "manager", state => state.roles.put(("red", "sam"), :pipeline)) == rule
+}
+
+fn staked(stake: Int) -> Experiment {
+  Experiment("Test", [experiment.PlannedLook { visitors: 10, stake }])
+}
+
+// Saves the experiment, and sets what its team has spent.
+fn State.set_experiment(edit self, saved: Experiment, spent: Int) {
+  @experiments.put(("red", "test"), Private("red", saved))
+  @set_budget(1_000, spent)
+}
+
+fn red_team() -> State {
+  var state = State {}
+  state.set_budget(1_000)
+  state.roles.put(("red", "manager"), :manager)
+  state.roles.put(("red", "pipeline"), :pipeline)
+  state.roles.put(("blue", "rival"), :manager)
+  state
+}
+
+test "a team has spent what its experiments cost" {
+  rule = "a team has spent what its experiments cost"
+  expect broken_rule(red_team(), "manager", state => state.set_experiment(staked(100), 100)) == ""
+  expect broken_rule(red_team(), "manager", state => state.set_experiment(staked(100), 99)) == rule
+  expect broken_rule(red_team(), "analyst", state => state.set_budget(1_000, 1)) == rule
+  expect broken_rule(red_team(), "manager", state => state.set_budget(1_001))
+    == "only an analyst grants budget"
+}
+
+test "only a team's manager sets a stake" {
+  for user in ["analyst", "pipeline", "rival", ""] {
+    expect broken_rule(red_team(), user, state => state.set_experiment(staked(100), 100))
+      == "only a team's manager sets a stake"
+  }
+}
+
+test "a team has at most 100,000 experiments" {
+  var before = red_team()
+  for i in 1..100_000 {
+    before.experiments.put(("red", "{i}"), Private("red", staked(1)))
+  }
+
+  expect broken_rule(before, "manager", state => state.set_experiment(staked(1), 1)) == ""
+
+  before.experiments.put(("red", "0"), Private("red", staked(1)))
+  expect broken_rule(before, "manager", state => state.set_experiment(staked(1), 1))
+    == "The team has too many experiments."
 }

@@ -7,7 +7,8 @@ import server/verbs { Verbs }
 import ./access
 import ./paging { Listing, Wanted }
 import ./budget { Budget, Millionths }
-import ./state { database, Name, Team }
+import ./experiment { Name }
+import ./state { database, Team }
 
 pub fn add_routes(edit router: http.Router<Text>) {
   router.write("POST /teams", create)

@@ -1,0 +1,58 @@
+// The routes by which managers stake on experiments.
+import json { Json }
+import server/http { Created, Reply, Request, Response, SignedIn }
+import server/verbs { Verbs }
+import ./access
+import ./books
+import ./experiment { Experiment, Name, Plan }
+import ./paging { Listing, Wanted }
+import ./state { database }
+
+pub fn add_routes(edit router: http.Router<Text>) {
+  router.write("POST /teams/:team/experiments", create)
+  router.read("GET /teams/:team/experiments", list)
+  router.read("GET /teams/:team/experiments/:id", show)
+}
+
+data LookView { look: Int, visitors: Int, stake: Int }
+data ExperimentView is Json { id: Text, name: Text, stake: Int, looks: List<LookView> }
+
+fn view(id: Str, shown: Experiment) -> ExperimentView {
+  looks = List.filled_by(shown.plan.size, i => {
+    LookView { look: i + 1, visitors: shown.plan[i].visitors, stake: shown.plan[i].stake }
+  })
+
+  ExperimentView { id, name: shown.name, stake: shown.stake(), looks }
+}
+
+data NewExperiment is Json { name: Name, looks: Plan }
+
+fn create(caller: SignedIn<Text>, request: Request, team: Str, new: NewExperiment) -> Response {
+  database.write(request, caller, (state, tx) => {
+    manager = access.writer_for(state, tx, team)
+    manager.must_be(:manager)
+    (id, staked) = (tx.new_id(), Experiment(new.name, new.looks))
+    books.save(edit state, manager, id, staked)
+    Created(view(id, staked)).respond()
+  })
+}
+
+fn list(
+  caller: SignedIn<Text>,
+  request: Request,
+  team: Str,
+  wanted: Wanted,
+) -> Listing<ExperimentView> {
+  database.read(request, state => {
+    viewer = access.viewer_for(state, caller, team)
+    rows = state.experiments.all().under(viewer.team_id())
+    page = rows.page(wanted.from, wanted.limit, ((_, id), stored) => view(id, viewer.open(stored)))
+    Listing { items: page.items, next: page.next }
+  })
+}
+
+fn show(caller: SignedIn<Text>, request: Request, team: Str, id: Str) -> ExperimentView {
+  database.read(request, state => {
+    view(id, access.experiment(state, access.viewer_for(state, caller, team), id))
+  })
+}
