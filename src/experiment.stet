@@ -1,4 +1,5 @@
 // An experiment, and what's staked on it.
+import error
 import json { Json }
 import server/store
 import ./evidence { million, Visitors }
@@ -16,7 +17,19 @@ pub type Plan = List<PlannedLook>
     every i in 1..it.size { it[i - 1].visitors < it[i].visitors },
     "must each have more visitors than the last"
 
-pub type Experiment { pub readonly name: Name, pub readonly plan: Plan }
+pub type Status = planned | canceled
+
+// Why an experiment can't be changed as asked. A case's name is the error code that a client gets.
+pub table Refusal | reason: error.Sentence {
+  canceled        | "The experiment was canceled."
+}
+
+pub type Experiment {
+  pub readonly name: Name,
+  pub readonly plan: Plan,
+  pub readonly is_canceled: Bool = false,
+}
+
 pub Experiment is store.Row, Equal
 
 pub fn Experiment.new(take name: Name, take plan: Plan) -> Experiment { Experiment { name, plan } }
@@ -24,4 +37,19 @@ pub fn Experiment.new(take name: Name, take plan: Plan) -> Experiment { Experime
 pub fn Experiment.stake(self) -> Int { @plan.sum(look => look.stake) }
 
 // What the experiment takes from its team's budget.
-pub fn Experiment.cost(self) -> Int { @stake() }
+pub fn Experiment.cost(self) -> Int {
+  if @is_canceled { 0 } else { @stake() }
+}
+
+pub fn Experiment.status(self) -> Status {
+  if @is_canceled { :canceled } else { :planned }
+}
+
+pub fn Experiment.restake(edit self, take plan: Plan) {
+  if @is_canceled { fail Refusal.canceled }
+  @plan = plan
+}
+
+pub fn Experiment.cancel(edit self) { @is_canceled = true }
+
+pub fn Refusal.to_error(self) -> error.Error { error.conflict(@reason, code: "{self}") }

@@ -4,7 +4,7 @@ import server/http { Created, Reply, Request, Response, SignedIn }
 import server/verbs { Verbs }
 import ./access
 import ./books
-import ./experiment { Experiment, Name, Plan }
+import ./experiment { Experiment, Name, Plan, Status }
 import ./paging { Listing, Wanted }
 import ./state { database }
 
@@ -12,17 +12,26 @@ pub fn add_routes(edit router: http.Router<Text>) {
   router.write("POST /teams/:team/experiments", create)
   router.read("GET /teams/:team/experiments", list)
   router.read("GET /teams/:team/experiments/:id", show)
+  router.write("PUT /teams/:team/experiments/:id/looks", restake)
+  router.write("POST /teams/:team/experiments/:id/cancel", cancel)
 }
 
 data LookView { look: Int, visitors: Int, stake: Int }
-data ExperimentView is Json { id: Text, name: Text, stake: Int, looks: List<LookView> }
+
+data ExperimentView is Json {
+  id: Text,
+  name: Text,
+  status: Status,
+  stake: Int,
+  looks: List<LookView>,
+}
 
 fn view(id: Str, shown: Experiment) -> ExperimentView {
   looks = List.filled_by(shown.plan.size, i => {
     LookView { look: i + 1, visitors: shown.plan[i].visitors, stake: shown.plan[i].stake }
   })
 
-  ExperimentView { id, name: shown.name, stake: shown.stake(), looks }
+  ExperimentView { id, name: shown.name, status: shown.status(), stake: shown.stake(), looks }
 }
 
 data NewExperiment is Json { name: Name, looks: Plan }
@@ -54,5 +63,30 @@ fn list(
 fn show(caller: SignedIn<Text>, request: Request, team: Str, id: Str) -> ExperimentView {
   database.read(request, state => {
     view(id, access.experiment(state, access.viewer_for(state, caller, team), id))
+  })
+}
+
+data NewPlan is Json { looks: Plan }
+
+fn restake(caller: SignedIn<Text>, request: Request, team: Str, id: Str, new: NewPlan) -> Response {
+  database.write(request, caller, (state, tx) => {
+    manager = access.writer_for(state, tx, team)
+    manager.must_be(:manager)
+    var changed = access.experiment(state, manager, id)
+    changed.restake(new.looks) catch refusal { fail refusal.to_error() }
+    books.save(edit state, manager, id, changed)
+    http.json_of(200, view(id, changed))
+  })
+}
+
+// A canceled experiment stays in the team's list, so that an analyst can see it was planned.
+fn cancel(caller: SignedIn<Text>, request: Request, team: Str, id: Str) -> Response {
+  database.write(request, caller, (state, tx) => {
+    manager = access.writer_for(state, tx, team)
+    manager.must_be(:manager)
+    var changed = access.experiment(state, manager, id)
+    changed.cancel()
+    books.save(edit state, manager, id, changed)
+    http.json_of(200, view(id, changed))
   })
 }

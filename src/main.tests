@@ -59,6 +59,12 @@ fn Crew.stake(self, stakes: [Int]) -> Text {
   "{@path}/experiments/{@try_stake(stakes).text_at("id")}"
 }
 
+fn Crew.restake(self, test_path: Str, stakes: [Int]) -> Reply {
+  @manager.put("{test_path}/looks", `{"looks":` + looks(stakes) + "}")
+}
+
+fn Crew.cancel(self, test_path: Str) -> Reply { @manager.post("{test_path}/cancel", "") }
+
 test "only an analyst makes a team, with a budget of whole millionths" {
   with_server(() => {
     (analyst, stranger) = (log_in_analyst(), as_user("sam").with_login(enter("/join", "sam")))
@@ -156,12 +162,36 @@ test "managers who stake at the same time can't overdraw the budget" {
   })
 }
 
+test "a changed stake costs or returns the difference" {
+  with_server(() => {
+    red = new_crew("red")
+    path = red.stake([10_000, 30_000])
+    expect red.restake(path, [5_000]).status() == 200 and red.budget() == 95_000
+    expect red.restake(path, [50_000, 50_000]).status() == 200 and red.budget() == 0
+    expect red.restake(path, [100_001]).text_at("error") == "over_budget"
+    expect red.manager.get(path).int_at("stake") == 100_000
+  })
+}
+
+test "a canceled experiment's stake is returned once" {
+  with_server(() => {
+    red = new_crew("red")
+    (path, _) = (red.stake([10_000, 30_000]), red.stake([50_000]))
+    for _ in 0..2 {
+      expect red.cancel(path).text_at("status") == "canceled" and red.budget() == 50_000
+    }
+
+    expect red.restake(path, [5_000]).text_at("error") == "canceled"
+  })
+}
+
 // The next two tests find each route by themselves. If one can't make a request work, send that
 // route one here.
 fn set_up_customer(name: Str) -> Customer {
   crew = new_crew(name)
   (spare, membership) = appoint(crew.analyst, crew.path, "{name}-spare", "manager")
-  _ = crew.stake([10_000, 30_000])
+  _ = crew.cancel(crew.stake([5_000]))
+  _ = crew.restake(crew.stake([5_000]), [10_000, 30_000])
   Customer {
     people: [crew.manager, crew.pipeline],
     staff: [crew.analyst],
@@ -170,7 +200,11 @@ fn set_up_customer(name: Str) -> Customer {
       "PUT /teams/:team/grant",
       "PUT DELETE /teams/:team/members/:member",
     ],
-    refused: [(crew.pipeline, "POST /teams/:team/experiments")],
+    refused: [
+      (crew.pipeline, "POST /teams/:team/experiments"),
+      (crew.pipeline, "PUT /teams/:team/experiments/:id/looks"),
+      (crew.pipeline, "POST /teams/:team/experiments/:id/cancel"),
+    ],
     leavers: [(spare, crew.analyst.new_request("DELETE", membership, ""))],
   }
 }
