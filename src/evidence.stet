@@ -21,6 +21,17 @@ pub fn Counts.variant_leads(self) -> Bool {
   @variant.purchases * @control.visitors > @control.purchases * @variant.visitors
 }
 
+pub fn Counts.smaller_arm(self) -> Visitors { min(@control.visitors, @variant.visitors) }
+
+// Whether these could be running totals that had reached `earlier` before.
+pub fn Counts.includes(self, earlier: Counts) -> Bool {
+  @control.includes(earlier.control) and @variant.includes(earlier.variant)
+}
+
+fn Arm.includes(self, earlier: Arm) -> Bool {
+  @visitors >= earlier.visitors and @purchases >= earlier.purchases
+}
+
 // A split of the purchases that's this much less likely than the likeliest can't move a p-value by
 // anything near a millionth, even together with all the splits beyond it.
 const negligible = 1e-30

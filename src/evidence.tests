@@ -1,11 +1,5 @@
 import big { Nat }
-
-pub fn counts(control: (Int, Int), variant: (Int, Int)) -> Counts {
-  Counts {
-    control: Arm { visitors: control.0, purchases: control.1 },
-    variant: Arm { visitors: variant.0, purchases: variant.1 },
-  }
-}
+import ./helpers { counts }
 
 fn nat(n: Int) -> Nat { Nat.from_u64(u64(n)) }
 

@@ -1,8 +1,8 @@
-// An experiment, and what's staked on it.
+// An experiment, what's staked on it, and the verdict of each look at its results.
 import error
 import json { Json }
 import server/store
-import ./evidence { million, Visitors }
+import ./evidence { Chance, Counts, million, Visitors }
 
 pub type Name = Text where 1 <= it.char_count() <= 200, "must have 1 to 200 characters"
 
@@ -17,16 +17,26 @@ pub type Plan = List<PlannedLook>
     every i in 1..it.size { it[i - 1].visitors < it[i].visitors },
     "must each have more visitors than the last"
 
-pub type Status = planned | canceled
+// What a look found. The verdict is kept, so it stands even if a later release tests differently.
+pub data Outcome { counts: Counts, p_value: Chance, is_win: Bool }
+
+pub type Status = planned | running | won | inconclusive | canceled
 
 // Why an experiment can't be changed as asked. A case's name is the error code that a client gets.
-pub table Refusal | reason: error.Sentence {
-  canceled        | "The experiment was canceled."
+pub table Refusal  | reason: error.Sentence {
+  canceled         | "The experiment was canceled."
+  stake_locked     | "Results have arrived, so the stake can't be changed."
+  already_won      | "The experiment was won at an earlier look."
+  already_reported | "That look was reported with other counts."
+  out_of_order     | "An earlier look hasn't been reported."
+  too_early        | "An arm has fewer visitors than that look was planned for."
+  counts_fell      | "Counts are totals since the start, so they can't be below the last look's."
 }
 
 pub type Experiment {
   pub readonly name: Name,
   pub readonly plan: Plan,
+  pub readonly outcomes: List<Outcome> = [],  // One for each look that's been taken, in order.
   pub readonly is_canceled: Bool = false,
 }
 
@@ -42,14 +52,52 @@ pub fn Experiment.cost(self) -> Int {
 }
 
 pub fn Experiment.status(self) -> Status {
-  if @is_canceled { :canceled } else { :planned }
+  if @is_canceled { return :canceled }
+  if @is_won() { return :won }
+  if @outcomes.is_empty() { return :planned }
+  if @outcomes.size < @plan.size { :running } else { :inconclusive }
 }
+
+pub fn Experiment.is_won(self) -> Bool { @outcomes.any(outcome => outcome.is_win) }
 
 pub fn Experiment.restake(edit self, take plan: Plan) {
   if @is_canceled { fail Refusal.canceled }
+  if not @outcomes.is_empty() { fail Refusal.stake_locked }
   @plan = plan
 }
 
-pub fn Experiment.cancel(edit self) { @is_canceled = true }
+pub fn Experiment.cancel(edit self) {
+  if not @outcomes.is_empty() { fail Refusal.stake_locked }
+  @is_canceled = true
+}
+
+// Tests the counts against the stake of the look at index `look`. The same counts may be reported
+// again, which changes nothing.
+pub fn Experiment.report(edit self, look: Size, counts: Counts) {
+  require look < @plan.size
+
+  if @outcomes.get(look) is some(known) {
+    if known.counts != counts { fail Refusal.already_reported }
+    return
+  }
+
+  if @refusal_of_new_look(look, counts) is some(refusal) { fail refusal }
+  p_value = counts.p_value()
+
+  // A stake of over a half could otherwise be passed by a variant that's behind.
+  is_win = p_value < @plan[look].stake and counts.variant_leads()
+  @outcomes.push(Outcome { counts, p_value, is_win })
+}
+
+fn Experiment.refusal_of_new_look(self, look: Size, counts: Counts) -> Refusal? {
+  require look < @plan.size
+
+  if @is_canceled { return :canceled }
+  if @is_won() { return :already_won }
+  if look > @outcomes.size { return :out_of_order }
+  if counts.smaller_arm() < @plan[look].visitors { return :too_early }
+  if @outcomes.last() is some(last) and not counts.includes(last.counts) { return :counts_fell }
+  none
+}
 
 pub fn Refusal.to_error(self) -> error.Error { error.conflict(@reason, code: "{self}") }

@@ -85,7 +85,7 @@ fn cancel(caller: SignedIn<Text>, request: Request, team: Str, id: Str) -> Respo
     manager = access.writer_for(state, tx, team)
     manager.must_be(:manager)
     var changed = access.experiment(state, manager, id)
-    changed.cancel()
+    changed.cancel() catch refusal { fail refusal.to_error() }
     books.save(edit state, manager, id, changed)
     http.json_of(200, view(id, changed))
   })
