@@ -20,6 +20,9 @@ pub type Plan = List<PlannedLook>
 // What a look found. The verdict is kept, so it stands even if a later release tests differently.
 pub data Outcome { counts: Counts, p_value: Chance, is_win: Bool }
 
+// `not_yet` is for a look that didn't win but has more after it.
+pub type Verdict = win | not_yet | no_win
+
 pub type Status = planned | running | won | inconclusive | canceled
 
 // Why an experiment can't be changed as asked. A case's name is the error code that a client gets.
@@ -59,6 +62,13 @@ pub fn Experiment.status(self) -> Status {
 }
 
 pub fn Experiment.is_won(self) -> Bool { @outcomes.any(outcome => outcome.is_win) }
+
+pub fn Experiment.verdict(self, look: Size) -> Verdict {
+  require look < @outcomes.size
+
+  if @outcomes[look].is_win { return :win }
+  if look + 1 < @plan.size { :not_yet } else { :no_win }
+}
 
 pub fn Experiment.restake(edit self, take plan: Plan) {
   if @is_canceled { fail Refusal.canceled }

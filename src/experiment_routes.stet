@@ -4,7 +4,7 @@ import server/http { Created, Reply, Request, Response, SignedIn }
 import server/verbs { Verbs }
 import ./access
 import ./books
-import ./experiment { Experiment, Name, Plan, Status }
+import ./experiment { Experiment, Name, Plan, Status, Verdict }
 import ./paging { Listing, Wanted }
 import ./state { database }
 
@@ -16,7 +16,8 @@ pub fn add_routes(edit router: http.Router<Text>) {
   router.write("POST /teams/:team/experiments/:id/cancel", cancel)
 }
 
-data LookView { look: Int, visitors: Int, stake: Int }
+data LookView { look: Int, visitors: Int, stake: Int, verdict: Verdict? }
+LookView is Json { writes_null = true }
 
 data ExperimentView is Json {
   id: Text,
@@ -28,7 +29,8 @@ data ExperimentView is Json {
 
 fn view(id: Str, shown: Experiment) -> ExperimentView {
   looks = List.filled_by(shown.plan.size, i => {
-    LookView { look: i + 1, visitors: shown.plan[i].visitors, stake: shown.plan[i].stake }
+    verdict = if i < shown.outcomes.size { some(shown.verdict(i)) } else { none }
+    LookView { look: i + 1, visitors: shown.plan[i].visitors, stake: shown.plan[i].stake, verdict }
   })
 
   ExperimentView { id, name: shown.name, status: shown.status(), stake: shown.stake(), looks }

@@ -14,6 +14,7 @@ import server/saved_state
 import ./access
 import ./accounts
 import ./experiment_routes
+import ./look_routes
 import ./member_routes
 import ./state { analyst_role, database }
 import ./team_routes
@@ -26,6 +27,7 @@ fn add_routes(edit router: http.Router<Text>) {
   team_routes.add_routes(edit router)
   member_routes.add_routes(edit router)
   experiment_routes.add_routes(edit router)
+  look_routes.add_routes(edit router)
   router.health("/healthz", () => true)
 }
 

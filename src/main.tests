@@ -4,6 +4,7 @@ import tasks
 import server/access_test { Customer }
 import server/request_search
 import server/scenarios { Reply, TestClient, anonymous, as_user, kill, start }
+import ./helpers { counts }
 
 with scenarios
 
@@ -64,6 +65,12 @@ fn Crew.restake(self, test_path: Str, stakes: [Int]) -> Reply {
 }
 
 fn Crew.cancel(self, test_path: Str) -> Reply { @manager.post("{test_path}/cancel", "") }
+
+// Reports that 5% of the control's visitors bought, and `percent` of the variant's.
+fn Crew.report(self, test_path: Str, look: Int, percent: Int) -> Reply {
+  seen = counts((1_000 * look, 50 * look), (1_000 * look, 10 * percent * look))
+  @pipeline.put("{test_path}/looks/{look}", json.encode(seen))
+}
 
 test "only an analyst makes a team, with a budget of whole millionths" {
   with_server(() => {
@@ -185,6 +192,70 @@ test "a canceled experiment's stake is returned once" {
   })
 }
 
+test "each look gets a verdict, and rereading or resending it is free" {
+  with_server(() => {
+    red = new_crew("red")
+    path = red.stake([10_000, 30_000])
+    expect red.manager.get("{path}/looks/1").status() == 404
+
+    first = red.report(path, 1, 6)
+    expect first.text_at("verdict") == "not_yet" and first.int_at("budget") == 60_000
+    expect red.report(path, 1, 6).body == first.body
+    expect red.manager.get("{path}/looks/1").body == first.body
+    expect red.report(path, 1, 9).text_at("error") == "already_reported"
+
+    expect red.report(path, 2, 6).text_at("verdict") == "no_win"
+    shown = red.analyst.get(path)
+    expect shown.text_at("status") == "inconclusive"
+      and shown.text_at("looks.0.verdict") == "not_yet"
+    expect red.budget() == 60_000
+  })
+}
+
+test "results lock the stake" {
+  with_server(() => {
+    red = new_crew("red")
+    path = red.stake([10_000, 30_000])
+    _ = red.report(path, 1, 6)
+    for refused in [red.restake(path, [10_000, 50_000]), red.cancel(path)] {
+      expect refused.status() == 409 and refused.text_at("error") == "stake_locked"
+    }
+
+    expect red.budget() == 60_000
+  })
+}
+
+test "impossible counts and looks are refused, and leave the stake open" {
+  with_server(() => {
+    red = new_crew("red")
+    (path, body) = (red.stake([10_000]), json.encode(counts((1_000, 50), (2_000, 77))))
+    for bad in ["2001", "-1", "7.5"] {
+      expect red.pipeline.put("{path}/looks/1", body.replace("77", bad)).status() == 400
+    }
+
+    expect red.pipeline.put("{path}/looks/1", body.replace("2000", "1000000001")).status() == 400
+    for look in [-1, 0, 2] {
+      expect red.pipeline.put("{path}/looks/{look}", body).status() == 404
+    }
+
+    expect red.manager.put("{path}/looks/1", body).status() == 403
+    expect red.manager.get(path).text_at("status") == "planned"
+  })
+}
+
+test "when results race a cancellation, only one of them counts" {
+  with_server(() => {
+    red = new_crew("red")
+    path = red.stake([40_000])
+    statuses = simulate(only: [], () => tasks.map_index(2, i => {
+      if i == 0 { red.cancel(path).status() } else { red.report(path, 1, 5).status() }
+    }))
+
+    expect statuses.sorted() == [200, 409]
+    expect red.budget() == if statuses[0] == 200 { 100_000 } else { 60_000 }
+  })
+}
+
 // The next two tests find each route by themselves. If one can't make a request work, send that
 // route one here.
 fn set_up_customer(name: Str) -> Customer {
@@ -192,6 +263,8 @@ fn set_up_customer(name: Str) -> Customer {
   (spare, membership) = appoint(crew.analyst, crew.path, "{name}-spare", "manager")
   _ = crew.cancel(crew.stake([5_000]))
   _ = crew.restake(crew.stake([5_000]), [10_000, 30_000])
+  won = crew.stake([10_000, 30_000])
+  for (look, percent) in [(1, 6), (2, 9)] { _ = crew.report(won, look, percent) }
   Customer {
     people: [crew.manager, crew.pipeline],
     staff: [crew.analyst],
@@ -204,6 +277,7 @@ fn set_up_customer(name: Str) -> Customer {
       (crew.pipeline, "POST /teams/:team/experiments"),
       (crew.pipeline, "PUT /teams/:team/experiments/:id/looks"),
       (crew.pipeline, "POST /teams/:team/experiments/:id/cancel"),
+      (crew.manager, "PUT /teams/:team/experiments/:id/looks/:look"),
     ],
     leavers: [(spare, crew.analyst.new_request("DELETE", membership, ""))],
   }

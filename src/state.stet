@@ -39,6 +39,20 @@ fn open<T>(stored: Private<T>) -> read T {
   stored.read(private_rows.read_as(stored.owner)) else panic("an owner can read their own row")
 }
 
+fn result_count(stored: Private<Experiment>?) -> Int {
+  if stored is some(row) { open(row).outcomes.size } else { 0 }
+}
+
+fn keeps_stake(was: Private<Experiment>?, now: Private<Experiment>?) -> Bool {
+  (earlier, later) = (open(was else return false), open(now else return false))
+  later.plan == earlier.plan and later.is_canceled == earlier.is_canceled
+}
+
+fn keeps_results(was: Private<Experiment>?, now: Private<Experiment>?) -> Bool {
+  (earlier, later) = (open(was else return false), open(now else return false))
+  later.outcomes.first_items(earlier.outcomes.size) == earlier.outcomes
+}
+
 pub State is saved_state.Stored {
   keeps_members = true
 
@@ -69,11 +83,30 @@ pub State is saved_state.Stored {
 
     tx.guard_rule("a team has spent what its experiments cost", balanced)
 
-    by_manager = experiments.all_changes(before.experiments, ((team, _), _, _) => {
-      before.roles.get((team, tx.user_id)) == some(:manager)
+    by_manager = experiments.all_changes(before.experiments, ((team, _), was, now) => {
+      before.roles.get((team, tx.user_id)) == some(:manager) or keeps_stake(was, now)
     })
 
     tx.guard_rule("only a team's manager sets a stake", by_manager)
+
+    by_pipeline = experiments.all_changes(before.experiments, ((team, _), was, now) => {
+      before.roles.get((team, tx.user_id)) == some(:pipeline)
+        or result_count(now) == result_count(was)
+    })
+
+    tx.guard_rule("only a team's pipeline reports results", by_pipeline)
+
+    stake_locked = experiments.all_changes(before.experiments, (_, was, now) => {
+      result_count(was) == 0 or keeps_stake(was, now)
+    })
+
+    tx.guard_rule("a stake is locked once it has results", stake_locked)
+
+    results_final = experiments.all_changes(before.experiments, (_, was, now) => {
+      result_count(was) == 0 or keeps_results(was, now)
+    })
+
+    tx.guard_rule("a result is never changed or removed", results_final)
 
     // An honest request can break this one, so it has a message, which is sent with a 409.
     within_quota = experiments.all_changes(before.experiments, ((team, _), _, _) => {

@@ -1,5 +1,6 @@
 // These tests break each rule in `State.rules` on purpose. The routes never do, so nothing else
 // would notice if a rule were weakened.
+import ./helpers { counts }
 
 // Returns the name of the rule that refuses this edit, or "" if none does. The user "analyst" has
 // that role.
@@ -62,6 +63,34 @@ test "only a team's manager sets a stake" {
   for user in ["analyst", "pipeline", "rival", ""] {
     expect broken_rule(red_team(), user, state => state.set_experiment(staked(100), 100))
       == "only a team's manager sets a stake"
+  }
+}
+
+fn reported(stake: Int, purchases: Int) -> Experiment {
+  var tested = staked(stake)
+  tested.report(0, counts((10, 1), (10, purchases)))
+  tested
+}
+
+test "only a team's pipeline reports results" {
+  var before = red_team()
+  before.set_experiment(staked(100), 100)
+  expect broken_rule(before, "pipeline", state => state.set_experiment(reported(100, 1), 100)) == ""
+  for user in ["analyst", "manager", "rival", ""] {
+    expect broken_rule(before, user, state => state.set_experiment(reported(100, 1), 100))
+      == "only a team's pipeline reports results"
+  }
+}
+
+test "once there are results, neither they nor the stake can be changed" {
+  var before = red_team()
+  before.set_experiment(reported(100, 1), 100)
+  expect broken_rule(before, "manager", state => state.set_experiment(reported(200, 1), 200))
+    == "a stake is locked once it has results"
+
+  for rewritten in [reported(100, 2), staked(100)] {
+    expect broken_rule(before, "pipeline", state => state.set_experiment(rewritten, 100))
+      == "a result is never changed or removed"
   }
 }
 

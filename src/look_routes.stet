@@ -1,0 +1,79 @@
+// The routes by which the pipeline reports a look's counts, and anyone in the team reads its
+// verdict.
+import error
+import json { Json }
+import server/http { Request, Response, SignedIn }
+import server/verbs { Verbs }
+import ./access
+import ./books
+import ./evidence { Counts }
+import ./experiment { Experiment, Verdict }
+import ./state { database, Team }
+
+pub fn add_routes(edit router: http.Router<Text>) {
+  router.write("PUT /teams/:team/experiments/:id/looks/:look", report)
+  router.read("GET /teams/:team/experiments/:id/looks/:look", show)
+}
+
+// Clients count looks from 1.
+type LookNumber = Int where it >= 1
+
+data VerdictView {
+  look: Int,
+  stake: Int,
+  counts: Counts,
+  p_value: Int,
+  verdict: Verdict,
+  budget: Int,
+}
+
+VerdictView is Json
+
+fn view(team: Team, tested: Experiment, look: Size) -> VerdictView {
+  require look < tested.outcomes.size
+
+  claim (result.verdict == :win) == tested.outcomes[look].is_win
+
+  VerdictView {
+    look: look + 1,
+    stake: tested.plan[look].stake,
+    counts: tested.outcomes[look].counts,
+    p_value: tested.outcomes[look].p_value,
+    verdict: tested.verdict(look),
+    budget: team.budget.available(),
+  }
+}
+
+fn report(
+  caller: SignedIn<Text>,
+  request: Request,
+  team: Str,
+  id: Str,
+  look: LookNumber,
+  counts: Counts,
+) -> Response {
+  database.write(request, caller, (state, tx) => {
+    pipeline = access.writer_for(state, tx, team)
+    pipeline.must_be(:pipeline)
+    var tested = access.experiment(state, pipeline, id)
+    if look > tested.plan.size { fail error.not_found() }
+    tested.report(look - 1, counts) catch refusal { fail refusal.to_error() }
+    books.save(edit state, pipeline, id, tested)
+    http.json_of(200, view(access.team(state, pipeline), tested, look - 1))
+  })
+}
+
+fn show(
+  caller: SignedIn<Text>,
+  request: Request,
+  team: Str,
+  id: Str,
+  look: LookNumber,
+) -> VerdictView {
+  database.read(request, state => {
+    viewer = access.viewer_for(state, caller, team)
+    tested = access.experiment(state, viewer, id)
+    if look > tested.outcomes.size { fail error.not_found() }
+    view(access.team(state, viewer), tested, look - 1)
+  })
+}
