@@ -8,6 +8,9 @@ pub type Name = Text where 1 <= it.char_count() <= 200, "must have 1 to 200 char
 
 pub type Stake = Int where 1 <= it <= million
 
+// The share of its stake that a discovery earns back.
+pub type RewardPercent = Int where 1 <= it <= 99
+
 // A look may be taken once each arm has had `visitors`. Its stake is its threshold.
 pub data PlannedLook is Json { visitors: Visitors, stake: Stake }
 
@@ -39,19 +42,31 @@ pub table Refusal  | reason: error.Sentence {
 pub type Experiment {
   pub readonly name: Name,
   pub readonly plan: Plan,
+  pub readonly reward_percent: RewardPercent,
   pub readonly outcomes: List<Outcome> = [],  // One for each look that's been taken, in order.
   pub readonly is_canceled: Bool = false,
 }
 
 pub Experiment is store.Row, Equal
 
-pub fn Experiment.new(take name: Name, take plan: Plan) -> Experiment { Experiment { name, plan } }
+pub fn Experiment.new(
+  take name: Name,
+  take plan: Plan,
+  reward_percent: RewardPercent,
+) -> Experiment {
+  Experiment { name, plan, reward_percent }
+}
 
 pub fn Experiment.stake(self) -> Int { @plan.sum(look => look.stake) }
 
-// What the experiment takes from its team's budget.
+pub fn Experiment.reward(self) -> Int {
+  if @is_won() { @stake() * @reward_percent / 100 } else { 0 }
+}
+
+// What the experiment takes from its team's budget. Looks that are never taken are paid for too,
+// or a team could pay only for those that it expected to win.
 pub fn Experiment.cost(self) -> Int {
-  if @is_canceled { 0 } else { @stake() }
+  if @is_canceled { 0 } else { @stake() - @reward() }
 }
 
 pub fn Experiment.status(self) -> Status {

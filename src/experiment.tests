@@ -2,7 +2,7 @@ import ./helpers { counts }
 
 // Each look is given as its visitors and its stake.
 fn planned(looks: [(Int, Int)]) -> Experiment {
-  Experiment("Test", looks.map(((visitors, stake)) => PlannedLook { visitors, stake }))
+  Experiment("Test", looks.map(((visitors, stake)) => PlannedLook { visitors, stake }), 50)
 }
 
 fn wins(stake: Int, seen: Counts) -> Bool {
@@ -56,6 +56,15 @@ test "the first results lock the stake, and can be repeated but not replaced" {
   expect tested.report(0, counts((100, 9), (100, 50))) fails :already_reported
   tested.report(0, counts((100, 9), (100, 9)))
   expect tested == locked
+}
+
+test "a discovery earns back a share of the whole stake, rounded down" {
+  (stake, percent, reward) = each((1_000, 50, 500), (999, 50, 499), (100, 99, 99), (2, 1, 0))
+  looks = [PlannedLook { visitors: 100, stake: 1 }, PlannedLook { visitors: 200, stake: stake - 1 }]
+  var tested = Experiment("Test", copy looks[..], percent)
+  expect tested.cost() == stake
+  tested.report(0, counts((100, 0), (100, 100)))
+  expect tested.reward() == reward and tested.cost() == stake - reward
 }
 
 test "a canceled experiment takes no results" {

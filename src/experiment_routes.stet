@@ -24,6 +24,7 @@ data ExperimentView is Json {
   name: Text,
   status: Status,
   stake: Int,
+  reward: Int,
   looks: List<LookView>,
 }
 
@@ -33,7 +34,14 @@ fn view(id: Str, shown: Experiment) -> ExperimentView {
     LookView { look: i + 1, visitors: shown.plan[i].visitors, stake: shown.plan[i].stake, verdict }
   })
 
-  ExperimentView { id, name: shown.name, status: shown.status(), stake: shown.stake(), looks }
+  ExperimentView {
+    id,
+    name: shown.name,
+    status: shown.status(),
+    stake: shown.stake(),
+    reward: shown.reward(),
+    looks,
+  }
 }
 
 data NewExperiment is Json { name: Name, looks: Plan }
@@ -42,7 +50,8 @@ fn create(caller: SignedIn<Text>, request: Request, team: Str, new: NewExperimen
   database.write(request, caller, (state, tx) => {
     manager = access.writer_for(state, tx, team)
     manager.must_be(:manager)
-    (id, staked) = (tx.new_id(), Experiment(new.name, new.looks))
+    id = tx.new_id()
+    staked = Experiment(new.name, new.looks, access.team(state, manager).reward_percent)
     books.save(edit state, manager, id, staked)
     Created(view(id, staked)).respond()
   })

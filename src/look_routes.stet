@@ -24,6 +24,7 @@ data VerdictView {
   counts: Counts,
   p_value: Int,
   verdict: Verdict,
+  reward: Int,
   budget: Int,
 }
 
@@ -40,6 +41,7 @@ fn view(team: Team, tested: Experiment, look: Size) -> VerdictView {
     counts: tested.outcomes[look].counts,
     p_value: tested.outcomes[look].p_value,
     verdict: tested.verdict(look),
+    reward: if tested.outcomes[look].is_win { tested.reward() } else { 0 },
     budget: team.budget.available(),
   }
 }

@@ -84,6 +84,10 @@ test "only an analyst makes a team, with a budget of whole millionths" {
     for bad in ["-1", "0.5", "1000000000001", "null"] {
       expect analyst.post("/teams", body.replace("50000", bad)).status() == 400
     }
+
+    generous = `{"name":"Search","granted":50000,"reward_percent":99}`
+    expect analyst.post("/teams", generous).int_at("reward_percent") == 99
+    expect analyst.post("/teams", generous.replace("99", "100")).status() == 400
   })
 }
 
@@ -253,6 +257,37 @@ test "when results race a cancellation, only one of them counts" {
 
     expect statuses.sorted() == [200, 409]
     expect red.budget() == if statuses[0] == 200 { 100_000 } else { 60_000 }
+  })
+}
+
+test "a discovery is rewarded once, however many report it at the same time" {
+  with_server(() => {
+    red = new_crew("red")
+    path = red.stake([10_000, 10_000, 20_000])
+    _ = red.report(path, 1, 5)
+    replies = simulate(only: [], () => tasks.map_index(3, _ => red.report(path, 2, 9)))
+    for reply in replies {
+      expect reply.text_at("verdict") == "win" and reply.int_at("reward") == 20_000
+    }
+
+    expect red.manager.get("{path}/looks/1").int_at("reward") == 0
+    expect red.report(path, 3, 9).text_at("error") == "already_won"
+    expect red.budget() == 80_000
+  })
+}
+
+// This runs many times, with a crash, a power loss or a disk fault at each write in turn.
+test "whatever fails, a verdict is kept, and a retry is neither charged nor rewarded twice" {
+  with_server(() => {
+    red = new_crew("red")
+    path = red.stake([40_000])
+    keyed = Crew { ..red, manager: red.manager.with_header("idempotency-key", "second test") }
+    (verdict, _) = simulate(() => (red.report(path, 1, 9), keyed.try_stake([5_000])))
+    if verdict.end is :status(200) { expect red.manager.get(path).text_at("status") == "won" }
+
+    expect red.report(path, 1, 9).text_at("verdict") == "win"
+    expect keyed.try_stake([5_000]).status() == 201
+    expect red.budget() == 75_000
   })
 }
 

@@ -3,14 +3,14 @@ import server/private_rows { Private }
 import server/saved_state { Tx }
 import server/store
 import ./budget { Budget }
-import ./experiment { Experiment, Name }
+import ./experiment { Experiment, Name, RewardPercent }
 
 // The account role of analysts, who oversee every team. Everyone else has role 0.
 pub const analyst_role = 1
 
 const max_experiments_per_team = 100_000
 
-pub data Team { name: Name, budget: Budget }
+pub data Team { name: Name, budget: Budget, reward_percent: RewardPercent }
 
 // A member has one role in a team, so whoever stakes on a test can't also report its results.
 pub type Role = manager | pipeline
@@ -39,13 +39,20 @@ fn open<T>(stored: Private<T>) -> read T {
   stored.read(private_rows.read_as(stored.owner)) else panic("an owner can read their own row")
 }
 
+fn keeps_grant(was: Private<Team>?, now: Private<Team>?) -> Bool {
+  (earlier, later) = (open(was else return false), open(now else return false))
+  later.budget.granted == earlier.budget.granted and later.reward_percent == earlier.reward_percent
+}
+
 fn result_count(stored: Private<Experiment>?) -> Int {
   if stored is some(row) { open(row).outcomes.size } else { 0 }
 }
 
 fn keeps_stake(was: Private<Experiment>?, now: Private<Experiment>?) -> Bool {
   (earlier, later) = (open(was else return false), open(now else return false))
-  later.plan == earlier.plan and later.is_canceled == earlier.is_canceled
+  later.plan == earlier.plan
+    and later.is_canceled == earlier.is_canceled
+    and later.reward_percent == earlier.reward_percent
 }
 
 fn keeps_results(was: Private<Experiment>?, now: Private<Experiment>?) -> Bool {
@@ -62,10 +69,8 @@ pub State is saved_state.Stored {
     State { teams, roles, experiments } = after
     is_analyst = tx.role >= analyst_role
 
-    by_analyst = teams.all_changes(before.teams, (_, was, now) => {
-      is_analyst
-        or (was is some(a) and now is some(b) and open(a).budget.granted == open(b).budget.granted)
-    })
+    by_analyst =
+      teams.all_changes(before.teams, (_, was, now) => { is_analyst or keeps_grant(was, now) })
 
     tx.guard_rule("only an analyst grants budget", by_analyst)
 

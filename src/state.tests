@@ -13,7 +13,11 @@ fn broken_rule(before: State, user: Str, make_edit: fn(edit State)) -> Text {
 }
 
 fn State.set_budget(edit self, granted: Int, spent: Int = 0) {
-  @teams.put("red", Private("red", Team { name: "Red", budget: Budget { granted, spent } }))
+  @teams.put("red", Private("red", Team {
+    name: "Red",
+    budget: Budget { granted, spent },
+    reward_percent: 50,
+  }))
 }
 
 test "only an analyst grants budget" {
@@ -32,7 +36,7 @@ test "only an analyst gives or takes a role" {
 }
 
 fn staked(stake: Int) -> Experiment {
-  Experiment("Test", [experiment.PlannedLook { visitors: 10, stake }])
+  Experiment("Test", [experiment.PlannedLook { visitors: 10, stake }], 50)
 }
 
 // Saves the experiment, and sets what its team has spent.

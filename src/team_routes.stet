@@ -7,7 +7,7 @@ import server/verbs { Verbs }
 import ./access
 import ./paging { Listing, Wanted }
 import ./budget { Budget, Millionths }
-import ./experiment { Name }
+import ./experiment { Name, RewardPercent }
 import ./state { database, Team }
 
 pub fn add_routes(edit router: http.Router<Text>) {
@@ -17,7 +17,14 @@ pub fn add_routes(edit router: http.Router<Text>) {
   router.write("PUT /teams/:team/grant", set_grant)
 }
 
-data TeamView is Json { id: Text, name: Text, granted: Int, spent: Int, budget: Int }
+data TeamView is Json {
+  id: Text,
+  name: Text,
+  granted: Int,
+  spent: Int,
+  budget: Int,
+  reward_percent: Int,
+}
 
 fn view(id: Str, team: Team) -> TeamView {
   TeamView {
@@ -26,15 +33,21 @@ fn view(id: Str, team: Team) -> TeamView {
     granted: team.budget.granted,
     spent: team.budget.spent,
     budget: team.budget.available(),
+    reward_percent: team.reward_percent,
   }
 }
 
-data NewTeam is Json { name: Name, granted: Millionths }
+data NewTeam is Json { name: Name, granted: Millionths, reward_percent: RewardPercent = 50 }
 
 fn create(analyst: Staff<Text>, request: Request, new: NewTeam) -> Response {
   database.write(request, analyst, (state, tx) => {
     id = tx.new_id()
-    team = Team { name: new.name, budget: Budget { granted: new.granted } }
+    team = Team {
+      name: new.name,
+      budget: Budget { granted: new.granted },
+      reward_percent: new.reward_percent,
+    }
+
     state.teams.insert(id, Private(id, team))
     Created(view(id, team)).respond()
   })
