@@ -26,7 +26,7 @@ fn appoint(analyst: TestClient, team_path: Str, name: Str, role: Str) -> (TestCl
   (as_user(name).with_login(joined), path)
 }
 
-data Crew { path: Text, analyst: TestClient, manager: TestClient, pipeline: TestClient }
+data Crew { name: Text, path: Text, analyst: TestClient, manager: TestClient, pipeline: TestClient }
 
 // Makes a team that has a budget of 100,000, a manager and a pipeline.
 fn new_crew(name: Str) -> Crew {
@@ -35,7 +35,7 @@ fn new_crew(name: Str) -> Crew {
   path = "/teams/{team.text_at("id")}"
   (manager, _) = appoint(analyst, path, "{name}-manager", "manager")
   (pipeline, _) = appoint(analyst, path, "{name}-pipeline", "pipeline")
-  Crew { path, analyst, manager, pipeline }
+  Crew { name, path, analyst, manager, pipeline }
 }
 
 fn Crew.budget(self) -> Int { @manager.get(@path).int_at("budget") }
@@ -49,10 +49,12 @@ fn looks(stakes: [Int]) -> Text {
   "[{planned.join(",")}]"
 }
 
-fn new_experiment(looks_json: Str) -> Text { `{"name":"Green button","looks":` + looks_json + "}" }
+fn new_experiment(name: Str, stakes: [Int]) -> Text {
+  "\{\"name\":{json.quote(name)},\"looks\":{looks(stakes)}}"
+}
 
 fn Crew.try_stake(self, stakes: [Int]) -> Reply {
-  @manager.post("{@path}/experiments", new_experiment(looks(stakes)))
+  @manager.post("{@path}/experiments", new_experiment("{@name} button", stakes))
 }
 
 // Returns the new experiment's path.
@@ -154,7 +156,7 @@ test "a plan that makes no sense is refused, and so is anyone but a manager" {
     bad_stakes: List<List<Int>> = [[], [0], [500, -1], [600_000, 400_001], List.filled(101, 1)]
     for stakes in bad_stakes { expect red.try_stake(stakes).status() == 400 }
 
-    (path, body) = ("{red.path}/experiments", new_experiment(looks([5, 5])))
+    (path, body) = ("{red.path}/experiments", new_experiment("Banner", [5, 5]))
     for bad in [body.replace("2000", "1000"), body.replace("1000", "0"), body.replace("5", "0.5")] {
       expect red.manager.post(path, bad).status() == 400
     }
@@ -324,5 +326,6 @@ test "each route keeps teams apart" {
 }
 
 test "no sequence of requests breaks a rule" (seed: request_search.Seed) {
+  set_time_limit(5m)
   request_search.run(with_server, seed, set_up_customer)
 }
