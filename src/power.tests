@@ -1,0 +1,52 @@
+import ./helpers { counts }
+
+// The chance of each number of purchases, leaving out those that are too rare to matter.
+fn likely_purchases(visitors: Int, rate: F64) -> List<(Int, F64)> {
+  var likely = List<(Int, F64)>(), chance = (1.0 - rate).powi(visitors)
+  for purchases in 0..=visitors {
+    if chance > 1e-5 { likely.push((purchases, chance)) }
+    chance *= F64(visitors - purchases) / F64(purchases + 1) * rate / (1.0 - rate)
+  }
+
+  likely
+}
+
+// How often the service's own test would find the estimated lift, over every likely outcome.
+fn true_power(visitors: Int, baseline: Int, stake: Int) -> F64 {
+  lift = detectable_lift(visitors, baseline, stake) else panic("no lift is detectable")
+  var power = 0.0
+  for (control, control_chance) in likely_purchases(visitors, F64(baseline) / 1e6) {
+    for (variant, variant_chance) in likely_purchases(visitors, F64(baseline + lift) / 1e6) {
+      if counts((visitors, control), (visitors, variant)).p_value() < stake {
+        power += control_chance * variant_chance
+      }
+    }
+  }
+
+  power
+}
+
+test "the estimated lift is really found about four times in five" {
+  (visitors, baseline) = each((500, 100_000), (300, 500_000), (2_000, 50_000))
+  expect 0.79 <= true_power(visitors, baseline, each(1, 1_000, 25_000, 200_000)) <= 0.83
+}
+
+test "with very few purchases, the estimate errs on the cautious side" {
+  (visitors, baseline) = each((50, 0), (50, 10_000), (500, 0), (500, 10_000))
+  expect true_power(visitors, baseline, each(1, 1_000, 25_000, 200_000)) >= 0.8
+}
+
+test "more visitors or a larger stake never need a larger lift" (
+  visitors: (Visitors, Visitors),
+  baseline: Chance,
+  stakes: (Chance, Chance),
+) {
+  weaker = detectable_lift(min(visitors.0, visitors.1), baseline, min(stakes.0, stakes.1))
+  stronger = detectable_lift(max(visitors.0, visitors.1), baseline, max(stakes.0, stakes.1))
+  if weaker is some(lift) { expect stronger is some(smaller) and smaller <= lift }
+}
+
+expect detectable_lift(10_000, 50_000, 0) is none
+expect detectable_lift(10_000, million, 25_000) is none
+expect detectable_lift(3, 100_000, 1_000) is none
+expect detectable_lift(1_000_000_000, 0, 25_000) == some(1)
