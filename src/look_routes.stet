@@ -6,6 +6,7 @@ import server/http { Request, Response, SignedIn }
 import server/verbs { Verbs }
 import ./access
 import ./books
+import ./estimate_routes { Estimate, next_test }
 import ./evidence { Counts }
 import ./experiment { Experiment, Verdict }
 import ./state { database, Team }
@@ -26,6 +27,7 @@ data VerdictView {
   verdict: Verdict,
   reward: Int,
   budget: Int,
+  next_test: Estimate,
 }
 
 VerdictView is Json
@@ -43,6 +45,7 @@ fn view(team: Team, tested: Experiment, look: Size) -> VerdictView {
     verdict: tested.verdict(look),
     reward: if tested.outcomes[look].is_win { tested.reward() } else { 0 },
     budget: team.budget.available(),
+    next_test: next_test(team.budget, tested.outcomes[look].counts, tested.stake()),
   }
 }
 

@@ -13,6 +13,7 @@ import server/private_rows
 import server/saved_state
 import ./access
 import ./accounts
+import ./estimate_routes
 import ./experiment_routes
 import ./look_routes
 import ./member_routes
@@ -28,6 +29,7 @@ fn add_routes(edit router: http.Router<Text>) {
   member_routes.add_routes(edit router)
   experiment_routes.add_routes(edit router)
   look_routes.add_routes(edit router)
+  estimate_routes.add_routes(edit router)
   router.health("/healthz", () => true)
 }
 

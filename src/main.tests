@@ -293,6 +293,33 @@ test "whatever fails, a verdict is kept, and a retry is neither charged nor rewa
   })
 }
 
+test "an estimate is free, and assumes the whole budget unless it's given a stake" {
+  with_server(() => {
+    red = new_crew("red")
+    path = "{red.path}/estimate?visitors=10000&baseline=50000"
+    modest = red.manager.get("{path}&stake=25000")
+    expect modest.int_at("detectable_lift") == 9_098 and modest.json_at("is_affordable") == "true"
+    expect red.manager.get(path).int_at("stake") == 100_000
+    expect red.manager.get("{path}&stake=100001").json_at("is_affordable") == "false"
+    expect red.manager.get("{path}&stake=0").status() == 400
+    expect red.budget() == 100_000
+  })
+}
+
+test "a verdict says what another test could detect with what's left" {
+  with_server(() => {
+    red = new_crew("red")
+    path = red.stake([70_000])
+    asked = red.manager.get("{red.path}/estimate?visitors=1000&baseline=50000&stake=30000")
+    expect red.report(path, 1, 5).json_at("next_test") == asked.body
+
+    _ = red.stake([30_000])
+    broke = red.manager.get("{path}/looks/1")
+    expect broke.int_at("next_test.stake") == 0
+      and broke.json_at("next_test.detectable_lift") == "null"
+  })
+}
+
 // The next two tests find each route by themselves. If one can't make a request work, send that
 // route one here.
 fn set_up_customer(name: Str) -> Customer {
@@ -302,6 +329,7 @@ fn set_up_customer(name: Str) -> Customer {
   _ = crew.restake(crew.stake([5_000]), [10_000, 30_000])
   won = crew.stake([10_000, 30_000])
   for (look, percent) in [(1, 6), (2, 9)] { _ = crew.report(won, look, percent) }
+  _ = crew.manager.get("{crew.path}/estimate?visitors=1000&baseline=50000")
   Customer {
     people: [crew.manager, crew.pipeline],
     staff: [crew.analyst],

@@ -1,0 +1,49 @@
+// What another test could detect. Asking is free.
+import json { Json }
+import server/http { Request, SignedIn }
+import server/verbs { Verbs }
+import ./access
+import ./budget { Budget }
+import ./evidence { Chance, Counts, million, Visitors }
+import ./experiment { Stake }
+import ./power
+import ./state { database }
+
+pub fn add_routes(edit router: http.Router<Text>) { router.read("GET /teams/:team/estimate", show) }
+
+pub data Estimate {
+  visitors: Int,
+  baseline: Int,
+  stake: Int,
+  is_affordable: Bool,
+  detectable_lift: Int?,
+}
+
+pub Estimate is Json { writes_null = true }
+
+fn estimate(funds: Budget, visitors: Visitors, baseline: Chance, stake: Chance) -> Estimate {
+  Estimate {
+    visitors,
+    baseline,
+    stake,
+    is_affordable: 1 <= stake <= funds.available(),
+    detectable_lift: power.detectable_lift(visitors, baseline, stake),
+  }
+}
+
+// Another test with the traffic and the control's rate that were seen, and as much of the same
+// stake as the team can afford.
+pub fn next_test(funds: Budget, seen: Counts, stake: Chance) -> Estimate {
+  baseline = seen.control.purchases * million / seen.control.visitors
+  estimate(funds, seen.smaller_arm(), baseline, min(stake, funds.available()))
+}
+
+data Question is http.Query { visitors: Visitors, baseline: Chance, stake: Stake? }
+
+fn show(caller: SignedIn<Text>, request: Request, team: Str, question: Question) -> Estimate {
+  database.read(request, state => {
+    funds = access.team(state, access.viewer_for(state, caller, team)).budget
+    stake = question.stake else min(funds.available(), million)
+    estimate(funds, question.visitors, question.baseline, stake)
+  })
+}
