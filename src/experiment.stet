@@ -46,6 +46,16 @@ pub type Experiment {
   pub readonly outcomes: List<Outcome> = [],  // One for each look that's been taken, in order.
   pub readonly is_canceled: Bool = false,
 }
+  claim @outcomes.size <= @plan.size
+  claim if @is_canceled { @outcomes.is_empty() }
+  // A look is won just when its p-value is below its own stake and the variant leads.
+  claim every i, outcome in @outcomes {
+    outcome.is_win == (outcome.p_value < @plan[i].stake and outcome.counts.variant_leads())
+  }
+  // A win ends the experiment, so only one look can earn its reward.
+  claim every i, outcome in @outcomes {
+    if outcome.is_win { i == @outcomes.size - 1 }
+  }
 
 pub Experiment is store.Row, Equal
 
@@ -57,15 +67,32 @@ pub fn Experiment.new(
   Experiment { name, plan, reward_percent }
 }
 
-pub fn Experiment.stake(self) -> Int { @plan.sum(look => look.stake) }
+pub fn Experiment.stake(self) -> Int {
+  claim 1 <= result <= million
+
+  @plan.sum(look => look.stake)
+}
 
 pub fn Experiment.reward(self) -> Int {
+  claim 0 <= result < @stake()
+  claim if result > 0 {
+    any outcome in @outcomes { outcome.is_win }
+  }
+
   if @is_won() { @stake() * @reward_percent / 100 } else { 0 }
 }
 
 // What the experiment takes from its team's budget. Looks that are never taken are paid for too,
 // or a team could pay only for those that it expected to win.
 pub fn Experiment.cost(self) -> Int {
+  claim 0 <= result <= @stake()
+
+  // Nobody sees results for nothing, and without a win they pay for every look that they planned.
+  claim if not @outcomes.is_empty() { result >= 1 }
+  claim if not @is_canceled and @outcomes.all(outcome => not outcome.is_win) {
+    result == @plan.sum(look => look.stake)
+  }
+
   if @is_canceled { 0 } else { @stake() - @reward() }
 }
 
@@ -86,12 +113,18 @@ pub fn Experiment.verdict(self, look: Size) -> Verdict {
 }
 
 pub fn Experiment.restake(edit self, take plan: Plan) {
+  claim succeeds == (old @outcomes.is_empty() and not old @is_canceled)
+  claim if succeeds { @plan == old plan } else { identical(self, old self) }
+
   if @is_canceled { fail Refusal.canceled }
   if not @outcomes.is_empty() { fail Refusal.stake_locked }
   @plan = plan
 }
 
 pub fn Experiment.cancel(edit self) {
+  claim succeeds == old @outcomes.is_empty()
+  claim if succeeds { @cost() == 0 } else { identical(self, old self) }
+
   if not @outcomes.is_empty() { fail Refusal.stake_locked }
   @is_canceled = true
 }
@@ -100,6 +133,15 @@ pub fn Experiment.cancel(edit self) {
 // again, which changes nothing.
 pub fn Experiment.report(edit self, look: Size, counts: Counts) {
   require look < @plan.size
+
+  claim if fails { identical(self, old self) }
+  claim if succeeds { look < @outcomes.size and @outcomes[look].counts == counts }
+  claim if look < old @outcomes.size {
+    identical(self, old self) and succeeds == (@outcomes[look].counts == counts)
+  } else {
+    succeeds == (old self).is_due(look, counts)
+      and if succeeds { @outcomes[look].p_value == counts.p_value() }
+  }
 
   if @outcomes.get(look) is some(known) {
     if known.counts != counts { fail Refusal.already_reported }
@@ -114,6 +156,16 @@ pub fn Experiment.report(edit self, look: Size, counts: Counts) {
   @outcomes.push(Outcome { counts, p_value, is_win })
 }
 
+spec fn Experiment.is_due(self, look: Int, counts: Counts) -> Bool {
+  look == @outcomes.size
+    and look < @plan.size
+    and not @is_canceled
+    and @outcomes.all(outcome => not outcome.is_win)
+    and counts.control.visitors >= @plan[look].visitors
+    and counts.variant.visitors >= @plan[look].visitors
+    and (look == 0 or counts.includes(@outcomes[look - 1].counts))
+}
+
 fn Experiment.refusal_of_new_look(self, look: Size, counts: Counts) -> Refusal? {
   require look < @plan.size
 
@@ -126,3 +178,13 @@ fn Experiment.refusal_of_new_look(self, look: Size, counts: Counts) -> Refusal? 
 }
 
 pub fn Refusal.to_error(self) -> error.Error { error.conflict(@reason, code: "{self}") }
+
+// Whatever is staked, nobody is told to ship a variant that sold no better than the control.
+pub proof fn a_winner_sold_better(tested: Experiment) {
+  claim every outcome in tested.outcomes {
+    Counts { control, variant } = outcome.counts
+    if outcome.is_win {
+      variant.purchases * control.visitors > control.purchases * variant.visitors
+    }
+  }
+}

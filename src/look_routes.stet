@@ -36,6 +36,7 @@ fn view(team: Team, tested: Experiment, look: Size) -> VerdictView {
   require look < tested.outcomes.size
 
   claim (result.verdict == :win) == tested.outcomes[look].is_win
+  claim if result.verdict == :win { result.p_value < result.stake }
 
   VerdictView {
     look: look + 1,
