@@ -1,23 +1,26 @@
-// The one way to save an experiment, which keeps its team's budget in step with it.
+// Experiments are saved only from here, so that their team's budget stays in step with them.
 import error
 import server/private_rows { Private }
 import ./access { Viewer }
 import ./experiment { Experiment }
 import ./state { State }
 
-// Saves a new or changed experiment, and charges or credits its team for the change in its cost.
-pub fn save(edit state: State, viewer: Viewer, id: Str, saved: Experiment) {
-  team_id = viewer.team_id()
-  paid = if state.experiments.get((team_id, id)) is some(stored) {
-    viewer.open(stored).cost()
-  } else {
-    0
-  }
+pub fn add(edit state: State, viewer: Viewer, id: Str, added: Experiment) {
+  charge(edit state, viewer, added.cost())
+  state.experiments.insert((viewer.team_id(), id), Private(viewer.team_id(), added))
+}
 
+// Charges or credits the team for the change in the experiment's cost.
+pub fn update(edit state: State, viewer: Viewer, id: Str, changed: Experiment) {
+  paid = access.experiment(state, viewer, id).cost()
+  charge(edit state, viewer, changed.cost() - paid)
+  state.experiments.put((viewer.team_id(), id), Private(viewer.team_id(), changed))
+}
+
+fn charge(edit state: State, viewer: Viewer, amount: Int) {
   var team = access.team(state, viewer)
-  team.budget = team.budget.after_charge(saved.cost() - paid)
+  team.budget = team.budget.after_charge(amount)
     else fail error.conflict("The team's budget doesn't cover that stake.", code: "over_budget")
 
-  state.teams.put(team_id, Private(team_id, team))
-  state.experiments.put((team_id, id), Private(team_id, saved))
+  state.teams.put(viewer.team_id(), Private(viewer.team_id(), team))
 }

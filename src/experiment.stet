@@ -42,10 +42,16 @@ pub table Refusal  | reason: error.Sentence {
 pub type Experiment {
   pub readonly name: Name,
   pub readonly plan: Plan,
+  pub readonly stake: Stake,
   pub readonly reward_percent: RewardPercent,
+  pub readonly reward: Chance = 0,
   pub readonly outcomes: List<Outcome> = [],  // One for each look that's been taken, in order.
   pub readonly is_canceled: Bool = false,
 }
+  claim @stake == @plan.sum(look => look.stake)
+  claim @reward
+    == if @outcomes.any(outcome => outcome.is_win) { @stake * @reward_percent / 100 } else { 0 }
+  claim @reward < @stake
   claim @outcomes.size <= @plan.size
   claim if @is_canceled { @outcomes.is_empty() }
   // A look is won just when its p-value is below its own stake and the variant leads.
@@ -64,28 +70,14 @@ pub fn Experiment.new(
   take plan: Plan,
   reward_percent: RewardPercent,
 ) -> Experiment {
-  Experiment { name, plan, reward_percent }
-}
-
-pub fn Experiment.stake(self) -> Int {
-  claim 1 <= result <= million
-
-  @plan.sum(look => look.stake)
-}
-
-pub fn Experiment.reward(self) -> Int {
-  claim 0 <= result < @stake()
-  claim if result > 0 {
-    any outcome in @outcomes { outcome.is_win }
-  }
-
-  if @is_won() { @stake() * @reward_percent / 100 } else { 0 }
+  Experiment { name, stake: plan.sum(look => look.stake), plan, reward_percent }
 }
 
 // What the experiment takes from its team's budget. Looks that are never taken are paid for too,
 // or a team could pay only for those that it expected to win.
 pub fn Experiment.cost(self) -> Int {
-  claim 0 <= result <= @stake()
+  claim never panics
+  claim 0 <= result <= @stake
 
   // Nobody sees results for nothing, and without a win they pay for every look that they planned.
   claim if not @outcomes.is_empty() { result >= 1 }
@@ -93,7 +85,7 @@ pub fn Experiment.cost(self) -> Int {
     result == @plan.sum(look => look.stake)
   }
 
-  if @is_canceled { 0 } else { @stake() - @reward() }
+  if @is_canceled { 0 } else { @stake - @reward }
 }
 
 pub fn Experiment.status(self) -> Status {
@@ -118,6 +110,7 @@ pub fn Experiment.restake(edit self, take plan: Plan) {
 
   if @is_canceled { fail Refusal.canceled }
   if not @outcomes.is_empty() { fail Refusal.stake_locked }
+  @stake = plan.sum(look => look.stake)
   @plan = plan
 }
 
@@ -154,6 +147,7 @@ pub fn Experiment.report(edit self, look: Size, counts: Counts) {
   // A stake of over a half could otherwise be passed by a variant that's behind.
   is_win = p_value < @plan[look].stake and counts.variant_leads()
   @outcomes.push(Outcome { counts, p_value, is_win })
+  if is_win { @reward = @stake * @reward_percent / 100 }
 }
 
 spec fn Experiment.is_due(self, look: Int, counts: Counts) -> Bool {

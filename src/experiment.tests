@@ -64,7 +64,7 @@ test "a discovery earns back a share of the whole stake, rounded down" {
   var tested = Experiment("Test", copy looks[..], percent)
   expect tested.cost() == stake
   tested.report(0, counts((100, 0), (100, 100)))
-  expect tested.reward() == reward and tested.cost() == stake - reward
+  expect tested.reward == reward and tested.cost() == stake - reward
 }
 
 test "a canceled experiment takes no results" {

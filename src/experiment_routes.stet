@@ -38,8 +38,8 @@ fn view(id: Str, shown: Experiment) -> ExperimentView {
     id,
     name: shown.name,
     status: shown.status(),
-    stake: shown.stake(),
-    reward: shown.reward(),
+    stake: shown.stake,
+    reward: shown.reward,
     looks,
   }
 }
@@ -52,7 +52,7 @@ fn create(caller: SignedIn<Text>, request: Request, team: Str, new: NewExperimen
     manager.must_be(:manager)
     id = tx.new_id()
     staked = Experiment(new.name, new.looks, access.team(state, manager).reward_percent)
-    books.save(edit state, manager, id, staked)
+    books.add(edit state, manager, id, staked)
     Created(view(id, staked)).respond()
   })
 }
@@ -85,7 +85,7 @@ fn restake(caller: SignedIn<Text>, request: Request, team: Str, id: Str, new: Ne
     manager.must_be(:manager)
     var changed = access.experiment(state, manager, id)
     changed.restake(new.looks) catch refusal { fail refusal.to_error() }
-    books.save(edit state, manager, id, changed)
+    books.update(edit state, manager, id, changed)
     http.json_of(200, view(id, changed))
   })
 }
@@ -97,7 +97,7 @@ fn cancel(caller: SignedIn<Text>, request: Request, team: Str, id: Str) -> Respo
     manager.must_be(:manager)
     var changed = access.experiment(state, manager, id)
     changed.cancel() catch refusal { fail refusal.to_error() }
-    books.save(edit state, manager, id, changed)
+    books.update(edit state, manager, id, changed)
     http.json_of(200, view(id, changed))
   })
 }

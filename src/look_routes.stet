@@ -44,9 +44,9 @@ fn view(team: Team, tested: Experiment, look: Size) -> VerdictView {
     counts: tested.outcomes[look].counts,
     p_value: tested.outcomes[look].p_value,
     verdict: tested.verdict(look),
-    reward: if tested.outcomes[look].is_win { tested.reward() } else { 0 },
+    reward: if tested.outcomes[look].is_win { tested.reward } else { 0 },
     budget: team.budget.available(),
-    next_test: next_test(team.budget, tested.outcomes[look].counts, tested.stake()),
+    next_test: next_test(team.budget, tested.outcomes[look].counts, tested.stake),
   }
 }
 
@@ -58,15 +58,19 @@ fn report(
   look: LookNumber,
   counts: Counts,
 ) -> Response {
-  database.write(request, caller, (state, tx) => {
+  saved = database.write(request, caller, (state, tx) => {
     pipeline = access.writer_for(state, tx, team)
     pipeline.must_be(:pipeline)
     var tested = access.experiment(state, pipeline, id)
     if look > tested.plan.size { fail error.not_found() }
     tested.report(look - 1, counts) catch refusal { fail refusal.to_error() }
-    books.save(edit state, pipeline, id, tested)
-    http.json_of(200, view(access.team(state, pipeline), tested, look - 1))
+    books.update(edit state, pipeline, id, tested)
+    http.empty(204)
   })
+
+  // The reply is read afterward, so that other writers don't wait for its estimate.
+  if saved.status != 204 { return saved }
+  http.json_of(200, show(caller, request, team, id, look))
 }
 
 fn show(

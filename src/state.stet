@@ -36,7 +36,24 @@ pub const database = saved_state.Database<State>.new()
 
 // The rules look at every team's rows. Nothing else may call this, as a claim in main.stet says.
 fn open<T>(stored: Private<T>) -> read T {
+  claim never panics
+
   stored.read(private_rows.read_as(stored.owner)) else panic("an owner can read their own row")
+}
+
+// The proof that the books balance needs these two to be named, and known to return.
+fn cost_of(row: Private<Experiment>) -> Int {
+  claim never panics
+  claim terminates
+
+  open(row).cost()
+}
+
+fn spent_by(row: Private<Team>) -> Int {
+  claim never panics
+  claim terminates
+
+  open(row).budget.spent
 }
 
 fn keeps_grant(was: Private<Team>?, now: Private<Team>?) -> Bool {
@@ -70,48 +87,55 @@ pub State is saved_state.Stored {
     is_analyst = tx.role >= analyst_role
 
     by_analyst =
-      teams.all_changes(before.teams, (_, was, now) => { is_analyst or keeps_grant(was, now) })
+      teams.all_changes(before.teams, (_, was, now) => is_analyst or keeps_grant(was, now))
 
-    tx.guard_rule("only an analyst grants budget", by_analyst)
+    kept_by_analyst = tx.keeps_rule("only an analyst grants budget", by_analyst)
+    proved require kept_by_analyst
 
     appointed = roles.all_changes(before.roles, (_, _, _) => is_analyst)
-    tx.guard_rule("only an analyst gives or takes a role", appointed)
+    kept_appointed = tx.keeps_rule("only an analyst gives or takes a role", appointed)
+    proved require kept_appointed
 
     balanced = experiments.totals_match(
       before.experiments,
       key: row => row.owner,
-      amount: row => open(row).cost(),
+      amount: row => cost_of(row),
       totals: teams,
       totals_before: before.teams,
-      total: row => open(row).budget.spent,
+      total: row => spent_by(row),
     )
 
-    tx.guard_rule("a team has spent what its experiments cost", balanced)
+    kept_balanced = tx.keeps_rule("a team has spent what its experiments cost", balanced)
+    proved require kept_balanced
 
     by_manager = experiments.all_changes(before.experiments, ((team, _), was, now) => {
       before.roles.get((team, tx.user_id)) == some(:manager) or keeps_stake(was, now)
     })
 
-    tx.guard_rule("only a team's manager sets a stake", by_manager)
+    kept_by_manager = tx.keeps_rule("only a team's manager sets a stake", by_manager)
+    proved require kept_by_manager
 
     by_pipeline = experiments.all_changes(before.experiments, ((team, _), was, now) => {
       before.roles.get((team, tx.user_id)) == some(:pipeline)
         or result_count(now) == result_count(was)
     })
 
-    tx.guard_rule("only a team's pipeline reports results", by_pipeline)
+    kept_by_pipeline = tx.keeps_rule("only a team's pipeline reports results", by_pipeline)
+    proved require kept_by_pipeline
 
     stake_locked = experiments.all_changes(before.experiments, (_, was, now) => {
       result_count(was) == 0 or keeps_stake(was, now)
     })
 
-    tx.guard_rule("a stake is locked once it has results", stake_locked)
+    kept_stake_locked = tx.keeps_rule("a stake is locked once it has results", stake_locked)
+    proved require kept_stake_locked
 
     results_final = experiments.all_changes(before.experiments, (_, was, now) => {
       result_count(was) == 0 or keeps_results(was, now)
     })
 
-    tx.guard_rule("a result is never changed or removed", results_final)
+    kept_results_final = tx.keeps_rule("a result is never changed or removed", results_final)
+    proved require kept_results_final
 
     // An honest request can break this one, so it has a message, which is sent with a 409.
     within_quota = experiments.all_changes(before.experiments, ((team, _), _, _) => {
