@@ -1,0 +1,92 @@
+// Runs the largest experiment that the limits allow through the built server, on real sockets and
+// files, and checks that it survives a kill. It starts in an empty folder, with the program's path
+// in PROGRAM and its address in URL.
+import exec
+import json { Json }
+import settings
+import web
+
+data Login is Json { name: Text, password: Text }
+data Session is Json { id: Text, token: Text }
+data Made is Json { id: Text }
+data Verdict is Json { verdict: Text, p_value: Int, reward: Int, budget: Int }
+
+const password = "a long password"
+const billion = 1_000_000_000
+
+// Starts the server, and waits until it says that it's ready.
+fn start() -> exec.Child {
+  program = settings.program("PROGRAM") else panic("PROGRAM isn't set")
+  options = exec.Start {
+    output: :pipe,
+    error: :inherit,
+    settings: [
+      exec.EnvVar { name: "ANALYST_NAME", value: "ada" },
+      exec.EnvVar { name: "ANALYST_PASSWORD", value: password },
+    ],
+    overrides: exec.any_environment(),
+  }
+
+  :started(server) = exec.start(program, options) else panic("the server didn't start")
+  if Exec.stream(server, :output)?.next() is none { panic("the server didn't start") }
+  server
+}
+
+// Returns a client who is signed in, and their id.
+fn enter(path: Url, name: Str) -> (web.Client, Text) {
+  url = settings.url("URL") else panic("URL isn't set")
+  var client = web.Client { site: web.site(url) }
+  session = client.post_json<Session>(path, json.encode(Login { name, password }))
+  client.auth = web.bearer_from_secret(copy session.token, url)
+  (client, session.id)
+}
+
+fn put(client: web.Client, path: Url, body: Str) -> web.Response {
+  client.request(path, web.Request { method: "PUT", body: :bytes("application/json", body) })
+}
+
+fn appoint(analyst: web.Client, team: Str, role: Str) -> web.Client {
+  (client, id) = enter("/join", role)
+  _ = put(analyst, "/teams/{team}/members/{id}", json.object().put("role", role).finish())
+  client
+}
+
+// A hundred looks, the last of them at a billion visitors, which stake a million in all.
+fn largest_experiment() -> Text {
+  looks = List.filled_by(100, i => {
+    json.object().put("visitors", billion - 99 + i).put("stake", 10_000).finish()
+  })
+
+  "\{\"name\":\"{"é".repeat(200)}\",\"looks\":[{looks.join(",")}]}"
+}
+
+// Half of the visitors buy, which makes a p-value take the longest.
+fn counts(lead: Int) -> Text {
+  json
+    .object()
+    .object("control", json.object().put("visitors", billion).put("purchases", billion / 2))
+    .object("variant", json.object().put("visitors", billion).put("purchases", billion / 2 + lead))
+    .finish()
+}
+
+fn main() {
+  var server = start()
+  (analyst, _) = enter("/login", "ada")
+  team = analyst.post_json<Made>("/teams", `{"name":"Checkout","granted":1000000000000}`).id
+  (manager, pipeline) = (appoint(analyst, team, "manager"), appoint(analyst, team, "pipeline"))
+  id = manager.post_json<Made>("/teams/{team}/experiments", largest_experiment()).id
+  for look in 1..100 {
+    early = put(pipeline, "/teams/{team}/experiments/{id}/looks/{look}", counts(50_000))
+    if early.parse_json<Verdict>().verdict != "not_yet" { panic("an early look won") }
+  }
+
+  _ = put(pipeline, "/teams/{team}/experiments/{id}/looks/100", counts(200_000))
+  _ = exec.stop(server, :kill, 0s)
+  server = start()
+  last = manager.get_json<Verdict>("/teams/{team}/experiments/{id}/looks/100")
+  if last != Verdict { verdict: "win", p_value: 0, reward: 500_000, budget: 999_999_500_000 } {
+    panic("the win is wrong or lost")
+  }
+
+  if exec.stop(server, :term, 10s) is not :exited(0) { panic("the server didn't stop cleanly") }
+}
