@@ -18,6 +18,11 @@ pub data Counts { control: Arm, variant: Arm }
 pub Counts is Json
 
 pub fn Counts.variant_leads(self) -> Bool {
+  // The variant has more than its share of all the purchases.
+  claim result
+    == (@variant.purchases * (@variant.visitors + @control.visitors)
+      > (@variant.purchases + @control.purchases) * @variant.visitors)
+
   @variant.purchases * @control.visitors > @control.purchases * @variant.visitors
 }
 
