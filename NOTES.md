@@ -18,3 +18,16 @@ The spec is a short brief. These are the answers that the service gives until th
 5. Reading a look again, or sending it again, costs nothing and earns nothing.
 6. A discovery is rewarded once, with less than it cost.
 7. Only an analyst grants budget, only our managers stake it, only our pipeline reports results, and no other team sees any of it.
+
+## Other rules
+- A stake leaves the budget when it's made. Until results arrive, changing it moves the difference, and canceling returns it all. A canceled experiment stays in the list and can't be revived.
+- A grant can be lowered only as far as what the team has spent. A team's reward percentage is fixed when it's made.
+- Looks are reported in order, each once both arms have its planned visitors. A win ends the experiment, and one that's abandoned stays `running`.
+- Counts are running totals and can't fall. `purchases` counts visitors who bought, so it's at most `visitors`.
+- A reported look can't be corrected, even by an analyst, who can make up for a mistake with a larger grant.
+- A p-value is shown rounded down, so 0 means under a millionth. It's first raised by less than a billionth of itself, so that rounding never makes a win.
+- A reread look has the same counts, p-value, verdict and reward. Its `budget` and `next_test` are as of now.
+- `next_test` assumes the look's smaller arm, its control's rate, and the experiment's stake, or the whole budget if that's less. `GET estimate` with no `stake` assumes the whole budget, up to 1000000.
+- Anyone may make an account, which sees nothing until an analyst gives it a role. A member has one role in each team. An analyst needs a role too, to stake or report. Another team's paths get 404.
+- A session lasts 30 days, so a pipeline has to log in again. Accounts, teams and experiments are never deleted.
+- Sizes: a name has 1 to 200 characters, an arm up to a billion visitors, and an experiment up to 100 looks, which stake at least 1 each and at most 1000000 in all. A team has up to 100,000 experiments and a grant of up to 10^12. A page has up to 200 items.
