@@ -157,7 +157,15 @@ spec fn Experiment.is_due(self, look: Int, counts: Counts) -> Bool {
     and @outcomes.all(outcome => not outcome.is_win)
     and counts.control.visitors >= @plan[look].visitors
     and counts.variant.visitors >= @plan[look].visitors
-    and (look == 0 or counts.includes(@outcomes[look - 1].counts))
+    and (look == 0 or not has_fallen(@outcomes[look - 1].counts, counts))
+}
+
+// This doesn't call `Counts.includes`, or a slip there would change the claim along with the code.
+spec fn has_fallen(earlier: Counts, later: Counts) -> Bool {
+  later.control.visitors < earlier.control.visitors
+    or later.control.purchases < earlier.control.purchases
+    or later.variant.visitors < earlier.variant.visitors
+    or later.variant.purchases < earlier.variant.purchases
 }
 
 fn Experiment.refusal_of_new_look(self, look: Size, counts: Counts) -> Refusal? {

@@ -42,6 +42,8 @@ test "looks are taken in order, when they're due, and on running totals" {
   tested.report(0, counts((300, 9), (300, 9)))
   expect tested.status() == :running
   expect tested.report(1, counts((299, 9), (300, 9))) fails :counts_fell
+  expect tested.report(1, counts((300, 8), (300, 9))) fails :counts_fell
+  expect tested.report(1, counts((300, 9), (299, 9))) fails :counts_fell
   expect tested.report(1, counts((300, 9), (300, 8))) fails :counts_fell
   tested.report(1, counts((300, 9), (300, 9)))
   expect tested.status() == :inconclusive
