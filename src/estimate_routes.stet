@@ -22,6 +22,12 @@ pub data Estimate {
 pub Estimate is Json { writes_null = true }
 
 fn estimate(funds: Budget, visitors: Visitors, baseline: Chance, stake: Chance) -> Estimate {
+  claim result.visitors == visitors and result.baseline == baseline and result.stake == stake
+  claim result.detectable_lift == power.detectable_lift(visitors, baseline, stake)
+
+  // It's affordable just when a manager could stake it now.
+  claim result.is_affordable == (stake >= 1 and funds.after_charge(stake) is not none)
+
   Estimate {
     visitors,
     baseline,
@@ -34,6 +40,10 @@ fn estimate(funds: Budget, visitors: Visitors, baseline: Chance, stake: Chance) 
 // Another test with the traffic and the control's rate that were seen, and as much of the same
 // stake as the team can afford.
 pub fn next_test(funds: Budget, seen: Counts, stake: Chance) -> Estimate {
+  claim result.visitors == min(seen.control.visitors, seen.variant.visitors)
+  claim result.baseline == seen.control.purchases * 1_000_000 / seen.control.visitors
+  claim result.stake == min(stake, funds.granted - funds.spent)
+
   baseline = seen.control.purchases * million / seen.control.visitors
   estimate(funds, seen.smaller_arm(), baseline, min(stake, funds.available()))
 }

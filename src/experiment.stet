@@ -89,6 +89,15 @@ pub fn Experiment.cost(self) -> Int {
 }
 
 pub fn Experiment.status(self) -> Status {
+  spec has_win = any outcome in @outcomes { outcome.is_win }
+  claim match result {
+    :canceled => @is_canceled
+    :planned => not @is_canceled and @outcomes.is_empty()
+    :won => has_win
+    :running => not has_win and 0 < @outcomes.size < @plan.size
+    :inconclusive => not has_win and @outcomes.size == @plan.size
+  }
+
   if @is_canceled { return :canceled }
   if @is_won() { return :won }
   if @outcomes.is_empty() { return :planned }
@@ -99,6 +108,12 @@ pub fn Experiment.is_won(self) -> Bool { @outcomes.any(outcome => outcome.is_win
 
 pub fn Experiment.verdict(self, look: Size) -> Verdict {
   require look < @outcomes.size
+
+  claim match result {
+    :win => @outcomes[look].is_win
+    :not_yet => not @outcomes[look].is_win and look < @plan.size - 1
+    :no_win => not @outcomes[look].is_win and look == @plan.size - 1
+  }
 
   if @outcomes[look].is_win { return :win }
   if look + 1 < @plan.size { :not_yet } else { :no_win }

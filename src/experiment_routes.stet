@@ -29,6 +29,20 @@ data ExperimentView is Json {
 }
 
 fn view(id: Str, shown: Experiment) -> ExperimentView {
+  claim result.id == id and result.name == shown.name and result.status == shown.status()
+  claim result.stake == shown.stake and result.reward == shown.reward
+  claim result.looks.size == shown.plan.size
+  claim every i, look in result.looks {
+    look.look == i + 1
+      and look.visitors == shown.plan[i].visitors
+      and look.stake == shown.plan[i].stake
+      and if i < shown.outcomes.size {
+        look.verdict == some(shown.verdict(i))
+      } else {
+        look.verdict is none
+      }
+  }
+
   looks = List.filled_by(shown.plan.size, i => {
     verdict = if i < shown.outcomes.size { some(shown.verdict(i)) } else { none }
     LookView { look: i + 1, visitors: shown.plan[i].visitors, stake: shown.plan[i].stake, verdict }

@@ -35,8 +35,30 @@ VerdictView is Json
 fn view(team: Team, tested: Experiment, look: Size) -> VerdictView {
   require look < tested.outcomes.size
 
+  // The numbers are that look's own.
+  claim result.look == look + 1 and result.stake == tested.plan[look].stake
+  claim result.counts == tested.outcomes[look].counts
+  claim result.p_value == tested.outcomes[look].p_value
+
+  claim result.verdict == tested.verdict(look)
   claim (result.verdict == :win) == tested.outcomes[look].is_win
-  claim if result.verdict == :win { result.p_value < result.stake }
+
+  // Anyone can check a verdict against the numbers that it comes with.
+  claim (result.verdict == :win)
+    == (result.p_value < result.stake and result.counts.variant_leads())
+
+  // Nobody is told to give up while a look that they paid for could still win.
+  claim if result.verdict == :no_win { tested.status() == :inconclusive }
+
+  claim result.reward
+    == if result.verdict == :win {
+      tested.plan.sum(planned => planned.stake) * tested.reward_percent / 100
+    } else {
+      0
+    }
+
+  claim result.budget == team.budget.granted - team.budget.spent
+  claim result.next_test == next_test(team.budget, result.counts, tested.stake)
 
   VerdictView {
     look: look + 1,

@@ -218,6 +218,25 @@ test "each look gets a verdict, and rereading or resending it is free" {
   })
 }
 
+test "the README's example gets the reply that it shows" {
+  with_server(() => {
+    red = new_crew("red")
+    plan = `[{"visitors":5000,"stake":10000},{"visitors":10000,"stake":30000}]`
+    staked =
+      red.manager.post("{red.path}/experiments", `{"name":"Green button","looks":` + plan + "}")
+    path = "{red.path}/experiments/{staked.text_at("id")}"
+    peek = red.pipeline.put("{path}/looks/1", json.encode(counts((5_000, 250), (5_000, 285))))
+    expect peek.text_at("verdict") == "not_yet" and peek.int_at("stake") == 10_000
+
+    last = red.pipeline.put("{path}/looks/2", json.encode(counts((10_000, 500), (10_000, 580))))
+    expect last.body
+      == `{"look":2,"stake":30000,"counts":{"control":{"visitors":10000,"purchases":500},`
+        + `"variant":{"visitors":10000,"purchases":580}},"p_value":6709,"verdict":"win",`
+        + `"reward":20000,"budget":80000,"next_test":{"visitors":10000,"baseline":50000,`
+        + `"stake":40000,"is_affordable":true,"detectable_lift":8400}}`
+  })
+}
+
 test "results lock the stake" {
   with_server(() => {
     red = new_crew("red")

@@ -27,6 +27,11 @@ data TeamView is Json {
 }
 
 fn view(id: Str, team: Team) -> TeamView {
+  claim result.id == id and result.name == team.name
+  claim result.granted == team.budget.granted and result.spent == team.budget.spent
+  claim result.budget == result.granted - result.spent and result.budget >= 0
+  claim result.reward_percent == team.reward_percent
+
   TeamView {
     id,
     name: team.name,
