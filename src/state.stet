@@ -58,7 +58,27 @@ fn spent_by(row: Private<Team>) -> Int {
 
 fn keeps_grant(was: Private<Team>?, now: Private<Team>?) -> Bool {
   (earlier, later) = (open(was else return false), open(now else return false))
-  later.budget.granted == earlier.budget.granted and later.reward_percent == earlier.reward_percent
+  later.budget.granted == earlier.budget.granted
+}
+
+fn keeps_reward_percent(was: Private<Team>?, now: Private<Team>?) -> Bool {
+  (earlier, later) = (open(was else return true), open(now else return false))
+  later.reward_percent == earlier.reward_percent
+}
+
+// A new experiment takes its team's percentage, and any other keeps the one that it had.
+fn has_team_percent(
+  team: Private<Team>?,
+  was: Private<Experiment>?,
+  now: Private<Experiment>?,
+) -> Bool {
+  percent = open(now else return true).reward_percent
+  if was is some(earlier) { return percent == open(earlier).reward_percent }
+  percent == open(team else return false).reward_percent
+}
+
+fn is_canceled(stored: Private<Experiment>?) -> Bool {
+  stored is some(row) and open(row).is_canceled
 }
 
 fn result_count(stored: Private<Experiment>?) -> Int {
@@ -136,6 +156,44 @@ pub State is saved_state.Stored {
 
     kept_results_final = tx.keeps_rule("a result is never changed or removed", results_final)
     proved require kept_results_final
+
+    // Roles go by a row's key and the books by its owner, so otherwise one team could be charged
+    // for another's experiment.
+    filed = teams.all_changes(
+      before.teams,
+      (team, _, now) => now is none or now?.owner == some(team),
+    )
+      and experiments.all_changes(
+        before.experiments,
+        ((team, _), _, now) => now is none or now?.owner == some(team),
+      )
+
+    kept_filed = tx.keeps_rule("a row is kept under its own team", filed)
+    proved require kept_filed
+
+    never_deleted = teams.all_changes(before.teams, (_, _, now) => now is not none)
+      and experiments.all_changes(before.experiments, (_, _, now) => now is not none)
+
+    kept_never_deleted = tx.keeps_rule("teams and experiments are never deleted", never_deleted)
+    proved require kept_never_deleted
+
+    percent_fixed = teams.all_changes(before.teams, (_, was, now) => keeps_reward_percent(was, now))
+    kept_percent_fixed = tx.keeps_rule("a team's reward percentage is fixed", percent_fixed)
+    proved require kept_percent_fixed
+
+    own_percent = experiments.all_changes(before.experiments, ((team, _), was, now) => {
+      has_team_percent(teams.get(team), was, now)
+    })
+
+    kept_own_percent = tx.keeps_rule("an experiment has its team's reward percentage", own_percent)
+    proved require kept_own_percent
+
+    stays_canceled = experiments.all_changes(before.experiments, (_, was, now) => {
+      not is_canceled(was) or is_canceled(now)
+    })
+
+    kept_stays_canceled = tx.keeps_rule("a canceled experiment stays canceled", stays_canceled)
+    proved require kept_stays_canceled
 
     // An honest request can break this one, so it has a message, which is sent with a 409.
     within_quota = experiments.all_changes(before.experiments, ((team, _), _, _) => {

@@ -12,11 +12,11 @@ fn broken_rule(before: State, user: Str, make_edit: fn(edit State)) -> Text {
   if tx.broken_rule is some(broken) { "{broken.text()}" } else { "" }
 }
 
-fn State.set_budget(edit self, granted: Int, spent: Int = 0) {
+fn State.set_budget(edit self, granted: Int, spent: Int = 0, reward_percent: Int = 50) {
   @teams.put("red", Private("red", Team {
     name: "Red",
     budget: Budget { granted, spent },
-    reward_percent: 50,
+    reward_percent,
   }))
 }
 
@@ -35,8 +35,8 @@ test "only an analyst gives or takes a role" {
   expect broken_rule(before, "manager", state => state.roles.put(("red", "sam"), :pipeline)) == rule
 }
 
-fn staked(stake: Int) -> Experiment {
-  Experiment("Test", [experiment.PlannedLook { visitors: 10, stake }], 50)
+fn staked(stake: Int, reward_percent: Int = 50) -> Experiment {
+  Experiment("Test", [experiment.PlannedLook { visitors: 10, stake }], reward_percent)
 }
 
 // Saves the experiment, and sets what its team has spent.
@@ -96,6 +96,51 @@ test "once there are results, neither they nor the stake can be changed" {
     expect broken_rule(before, "pipeline", state => state.set_experiment(rewritten, 100))
       == "a result is never changed or removed"
   }
+}
+
+test "a team's reward percentage is fixed, even for an analyst" {
+  user = each("analyst", "manager")
+  expect broken_rule(red_team(), user, state => state.set_budget(1_000, reward_percent: 99))
+    == "a team's reward percentage is fixed"
+}
+
+test "an experiment has its team's reward percentage, when it's made and afterward" {
+  var before = red_team()
+  if each(false, true) { before.set_experiment(staked(100), 100) }
+  expect broken_rule(before, "manager", state => state.set_experiment(staked(200, 50), 200)) == ""
+  expect broken_rule(before, "manager", state => state.set_experiment(staked(200, 99), 200))
+    == "an experiment has its team's reward percentage"
+}
+
+test "a manager can't have another team pay, or hand a team to another" {
+  rule = "a row is kept under its own team"
+  charge_red = broken_rule(red_team(), "rival", state => {
+    state.experiments.put(("blue", "test"), Private("red", staked(100)))
+    state.set_budget(1_000, 100)
+  })
+
+  expect charge_red == rule
+
+  team = Team { name: "Red", budget: Budget { granted: 1_000 }, reward_percent: 50 }
+  expect broken_rule(red_team(), "rival", state => state.teams.put("red", Private("blue", team)))
+    == rule
+}
+
+fn canceled(stake: Int) -> Experiment {
+  var dropped = staked(stake)
+  dropped.cancel()
+  dropped
+}
+
+test "a canceled experiment can't be revived, and nothing can be deleted" {
+  var before = red_team()
+  before.set_experiment(canceled(100), 0)
+  expect broken_rule(before, "manager", state => state.set_experiment(staked(100), 100))
+    == "a canceled experiment stays canceled"
+
+  rule = "teams and experiments are never deleted"
+  expect broken_rule(before, "manager", state => state.experiments.remove(("red", "test"))) == rule
+  expect broken_rule(before, "analyst", state => state.teams.remove("red")) == rule
 }
 
 test "a team has at most 100,000 experiments" {
