@@ -148,8 +148,13 @@ pub fn Experiment.report(edit self, look: Size, counts: Counts) {
     identical(self, old self) and succeeds == (@outcomes[look].counts == counts)
   } else {
     succeeds == (old self).is_due(look, counts)
-      and if succeeds { @outcomes[look].p_value == counts.p_value() }
+      and if succeeds {
+        @outcomes.size == look + 1 and @outcomes[look].p_value == counts.p_value()
+      }
   }
+
+  // A new look was paid for with the stake, so all that it can move is the reward.
+  claim if succeeds and look >= old @outcomes.size { @cost() == (old self).cost() - @reward }
 
   if @outcomes.get(look) is some(known) {
     if known.counts != counts { fail Refusal.already_reported }
@@ -165,7 +170,7 @@ pub fn Experiment.report(edit self, look: Size, counts: Counts) {
   if is_win { @reward = @stake * @reward_percent / 100 }
 }
 
-spec fn Experiment.is_due(self, look: Int, counts: Counts) -> Bool {
+pub spec fn Experiment.is_due(self, look: Int, counts: Counts) -> Bool {
   look == @outcomes.size
     and look < @plan.size
     and not @is_canceled

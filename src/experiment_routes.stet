@@ -1,12 +1,13 @@
 // The routes by which managers stake on experiments.
 import json { Json }
 import server/http { Created, Reply, Request, Response, SignedIn }
+import server/saved_state { Tx }
 import server/verbs { Verbs }
 import ./access
 import ./books
 import ./experiment { Experiment, Name, Plan, Status, Verdict }
 import ./paging { Listing, Wanted }
-import ./state { database }
+import ./state { database, State }
 
 pub fn add_routes(edit router: http.Router<Text>) {
   router.write("POST /teams/:team/experiments", create)
@@ -16,10 +17,10 @@ pub fn add_routes(edit router: http.Router<Text>) {
   router.write("POST /teams/:team/experiments/:id/cancel", cancel)
 }
 
-data LookView { look: Int, visitors: Int, stake: Int, verdict: Verdict? }
+pub data LookView { look: Int, visitors: Int, stake: Int, verdict: Verdict? }
 LookView is Json { writes_null = true }
 
-data ExperimentView is Json {
+pub data ExperimentView is Json {
   id: Text,
   name: Text,
   status: Status,
@@ -28,7 +29,7 @@ data ExperimentView is Json {
   looks: List<LookView>,
 }
 
-fn view(id: Str, shown: Experiment) -> ExperimentView {
+pub fn view(id: Str, shown: Experiment) -> ExperimentView {
   claim result.id == id and result.name == shown.name and result.status == shown.status()
   claim result.stake == shown.stake and result.reward == shown.reward
   claim result.looks.size == shown.plan.size
@@ -58,17 +59,27 @@ fn view(id: Str, shown: Experiment) -> ExperimentView {
   }
 }
 
-data NewExperiment is Json { name: Name, looks: Plan }
+pub data NewExperiment is Json { name: Name, looks: Plan }
 
 fn create(caller: SignedIn<Text>, request: Request, team: Str, new: NewExperiment) -> Response {
   database.write(request, caller, (state, tx) => {
-    manager = access.writer_for(state, tx, team)
-    manager.must_be(:manager)
     id = tx.new_id()
-    staked = Experiment(new.name, new.looks, access.team(state, manager).reward_percent)
-    books.add(edit state, manager, id, staked)
-    Created(view(id, staked)).respond()
+    Created(add_stake(edit state, tx, team, id, new)).respond()
   })
+}
+
+pub fn add_stake(
+  edit state: State,
+  tx: Tx,
+  team: Str,
+  id: Str,
+  new: NewExperiment,
+) -> ExperimentView {
+  manager = access.writer_for(state, tx, team)
+  manager.must_be(:manager)
+  staked = Experiment(new.name, new.looks, access.team(state, manager).reward_percent)
+  books.add(edit state, manager, id, staked)
+  view(id, staked)
 }
 
 fn list(
@@ -95,23 +106,31 @@ data NewPlan is Json { looks: Plan }
 
 fn restake(caller: SignedIn<Text>, request: Request, team: Str, id: Str, new: NewPlan) -> Response {
   database.write(request, caller, (state, tx) => {
-    manager = access.writer_for(state, tx, team)
-    manager.must_be(:manager)
-    var changed = access.experiment(state, manager, id)
-    changed.restake(new.looks) catch refusal { fail refusal.to_error() }
-    books.update(edit state, manager, id, changed)
-    http.json_of(200, view(id, changed))
+    http.json_of(200, change_stake(edit state, tx, team, id, new.looks))
   })
+}
+
+pub fn change_stake(edit state: State, tx: Tx, team: Str, id: Str, plan: Plan) -> ExperimentView {
+  manager = access.writer_for(state, tx, team)
+  manager.must_be(:manager)
+  var changed = access.experiment(state, manager, id)
+  changed.restake(plan) catch refusal { fail refusal.to_error() }
+  books.update(edit state, manager, id, changed)
+  view(id, changed)
 }
 
 // A canceled experiment stays in the team's list, so that an analyst can see it was planned.
 fn cancel(caller: SignedIn<Text>, request: Request, team: Str, id: Str) -> Response {
   database.write(request, caller, (state, tx) => {
-    manager = access.writer_for(state, tx, team)
-    manager.must_be(:manager)
-    var changed = access.experiment(state, manager, id)
-    changed.cancel() catch refusal { fail refusal.to_error() }
-    books.update(edit state, manager, id, changed)
-    http.json_of(200, view(id, changed))
+    http.json_of(200, return_stake(edit state, tx, team, id))
   })
+}
+
+pub fn return_stake(edit state: State, tx: Tx, team: Str, id: Str) -> ExperimentView {
+  manager = access.writer_for(state, tx, team)
+  manager.must_be(:manager)
+  var changed = access.experiment(state, manager, id)
+  changed.cancel() catch refusal { fail refusal.to_error() }
+  books.update(edit state, manager, id, changed)
+  view(id, changed)
 }

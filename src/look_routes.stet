@@ -3,13 +3,14 @@
 import error
 import json { Json }
 import server/http { Request, Response, SignedIn }
+import server/saved_state { Tx }
 import server/verbs { Verbs }
 import ./access
 import ./books
 import ./estimate_routes { Estimate, next_test }
 import ./evidence { Counts }
 import ./experiment { Experiment, Verdict }
-import ./state { database, Team }
+import ./state { database, State, Team }
 
 pub fn add_routes(edit router: http.Router<Text>) {
   router.write("PUT /teams/:team/experiments/:id/looks/:look", report)
@@ -17,7 +18,7 @@ pub fn add_routes(edit router: http.Router<Text>) {
 }
 
 // Clients count looks from 1.
-type LookNumber = Int where it >= 1
+pub type LookNumber = Int where it >= 1
 
 data VerdictView {
   look: Int,
@@ -81,18 +82,22 @@ fn report(
   counts: Counts,
 ) -> Response {
   saved = database.write(request, caller, (state, tx) => {
-    pipeline = access.writer_for(state, tx, team)
-    pipeline.must_be(:pipeline)
-    var tested = access.experiment(state, pipeline, id)
-    if look > tested.plan.size { fail error.not_found() }
-    tested.report(look - 1, counts) catch refusal { fail refusal.to_error() }
-    books.update(edit state, pipeline, id, tested)
+    record(edit state, tx, team, id, look, counts)
     http.empty(204)
   })
 
   // The reply is read afterward, so that other writers don't wait for its estimate.
   if saved.status != 204 { return saved }
   http.json_of(200, show(caller, request, team, id, look))
+}
+
+pub fn record(edit state: State, tx: Tx, team: Str, id: Str, look: LookNumber, counts: Counts) {
+  pipeline = access.writer_for(state, tx, team)
+  pipeline.must_be(:pipeline)
+  var tested = access.experiment(state, pipeline, id)
+  if look > tested.plan.size { fail error.not_found() }
+  tested.report(look - 1, counts) catch refusal { fail refusal.to_error() }
+  books.update(edit state, pipeline, id, tested)
 }
 
 fn show(

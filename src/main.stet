@@ -17,6 +17,7 @@ import ./estimate_routes
 import ./experiment_routes
 import ./look_routes
 import ./member_routes
+import ./promises
 import ./state { analyst_role, database }
 import ./team_routes
 

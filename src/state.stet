@@ -41,6 +41,13 @@ fn open<T>(stored: Private<T>) -> read T {
   stored.read(private_rows.read_as(stored.owner)) else panic("an owner can read their own row")
 }
 
+// Claims read the tables through these. They're never run, so they can't show anyone a row.
+pub spec fn State.team(self, id: Str) -> Team? { open(try @teams.row(id)) }
+
+pub spec fn State.experiment(self, team: Str, id: Str) -> Experiment? {
+  open(try @experiments.row((team, id)))
+}
+
 // The proof that the books balance needs these two to be named, and known to return.
 fn cost_of(row: Private<Experiment>) -> Int {
   claim never panics

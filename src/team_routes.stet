@@ -3,12 +3,13 @@ import error
 import json { Json }
 import server/http { Created, Reply, Request, Response, SignedIn, Staff }
 import server/private_rows { Private }
+import server/saved_state { Tx }
 import server/verbs { Verbs }
 import ./access
 import ./paging { Listing, Wanted }
 import ./budget { Budget, Millionths }
 import ./experiment { Name, RewardPercent }
-import ./state { database, Team }
+import ./state { database, State, Team }
 
 pub fn add_routes(edit router: http.Router<Text>) {
   router.write("POST /teams", create)
@@ -17,7 +18,7 @@ pub fn add_routes(edit router: http.Router<Text>) {
   router.write("PUT /teams/:team/grant", set_grant)
 }
 
-data TeamView is Json {
+pub data TeamView is Json {
   id: Text,
   name: Text,
   granted: Int,
@@ -26,7 +27,7 @@ data TeamView is Json {
   reward_percent: Int,
 }
 
-fn view(id: Str, team: Team) -> TeamView {
+pub fn view(id: Str, team: Team) -> TeamView {
   claim result.id == id and result.name == team.name
   claim result.granted == team.budget.granted and result.spent == team.budget.spent
   claim result.budget == result.granted - result.spent and result.budget >= 0
@@ -77,10 +78,14 @@ data Grant is Json { granted: Millionths }
 // This sets the total and doesn't add to it, so a request that's sent twice grants once.
 fn set_grant(analyst: Staff<Text>, request: Request, team: Str, grant: Grant) -> Response {
   database.write(request, analyst, (state, tx) => {
-    var changed = access.team(state, access.writer_for(state, tx, team))
-    changed.budget = changed.budget.with_grant(grant.granted)
-      else fail error.conflict("The team has already spent more than that.", code: "already_spent")
-    state.teams.put(team, Private(team, changed))
-    http.json_of(200, view(team, changed))
+    http.json_of(200, change_grant(edit state, tx, team, grant.granted))
   })
+}
+
+pub fn change_grant(edit state: State, tx: Tx, team: Str, granted: Millionths) -> TeamView {
+  var changed = access.team(state, access.writer_for(state, tx, team))
+  changed.budget = changed.budget.with_grant(granted)
+    else fail error.conflict("The team has already spent more than that.", code: "already_spent")
+  state.teams.put(team, Private(team, changed))
+  view(team, changed)
 }

@@ -1,0 +1,126 @@
+// What each request is proved to do: when it's accepted, and what it then saves and shows.
+// `State.rules` only says what no request may do, and a server that refused them all would meet it.
+//
+// Nothing calls this code. Each function makes the one call that its route makes. The claims are
+// kept off the routes' own functions, because the proofs of the rules have to look inside those.
+import server/saved_state { Tx }
+import ./budget { Millionths }
+import ./evidence { Counts }
+import ./experiment { Plan }
+import ./experiment_routes { ExperimentView, NewExperiment }
+import ./look_routes { LookNumber }
+import ./state { analyst_role, Role, State }
+import ./team_routes { TeamView }
+
+spec fn budget_of(state: State, team: Str) -> Int {
+  if state.team(team) is some(found) { found.budget.granted - found.budget.spent } else { 0 }
+}
+
+spec fn has_role(state: State, tx: Tx, team: Str, role: Role) -> Bool {
+  state.team(team) is not none and state.roles.row((team, tx.user_id)) == some(role)
+}
+
+spec fn may_stake(state: State, tx: Tx, team: Str, amount: Int) -> Bool {
+  has_role(state, tx, team, :manager) and amount <= budget_of(state, team)
+}
+
+pub fn granting(edit state: State, tx: Tx, team: Str, granted: Millionths) -> TeamView {
+  claim if tx.role >= analyst_role {
+    succeeds == ((old state).team(team) is some(was) and was.budget.spent <= granted)
+  }
+
+  claim if succeeds {
+    state.team(team) is some(saved)
+      and saved.budget.granted == granted
+      and result == team_routes.view(team, saved)
+  }
+
+  team_routes.change_grant(edit state, tx, team, granted)
+}
+
+pub fn staking(
+  edit state: State,
+  tx: Tx,
+  team: Str,
+  id: Str,
+  new: NewExperiment,
+) -> ExperimentView {
+  spec stake = new.looks.sum(look => look.stake)
+  claim succeeds == may_stake(old state, tx, team, stake)
+  claim if succeeds { budget_of(state, team) == budget_of(old state, team) - stake }
+  claim if succeeds {
+    state.experiment(team, id) is some(saved)
+      and saved.name == new.name
+      and saved.plan == new.looks
+      and saved.status() == :planned
+      and result == experiment_routes.view(id, saved)
+  }
+
+  experiment_routes.add_stake(edit state, tx, team, id, new)
+}
+
+pub fn restaking(edit state: State, tx: Tx, team: Str, id: Str, plan: Plan) -> ExperimentView {
+  spec stake = plan.sum(look => look.stake)
+  claim if (old state).experiment(team, id) is some(was) and was.status() == :planned {
+    succeeds == may_stake(old state, tx, team, stake - was.stake)
+      and if succeeds {
+        budget_of(state, team) == budget_of(old state, team) - (stake - was.stake)
+      }
+  } else {
+    fails
+  }
+
+  claim if succeeds {
+    state.experiment(team, id) is some(saved)
+      and saved.plan == plan
+      and result == experiment_routes.view(id, saved)
+  }
+
+  experiment_routes.change_stake(edit state, tx, team, id, plan)
+}
+
+pub fn canceling(edit state: State, tx: Tx, team: Str, id: Str) -> ExperimentView {
+  claim if (old state).experiment(team, id) is some(was) and was.outcomes.is_empty() {
+    refund = if was.is_canceled { 0 } else { was.stake }
+    succeeds == has_role(old state, tx, team, :manager)
+      and if succeeds {
+        budget_of(state, team) == budget_of(old state, team) + refund
+      }
+  } else {
+    fails
+  }
+
+  claim if succeeds {
+    state.experiment(team, id) is some(saved)
+      and saved.is_canceled
+      and result == experiment_routes.view(id, saved)
+  }
+
+  experiment_routes.return_stake(edit state, tx, team, id)
+}
+
+pub fn reporting(edit state: State, tx: Tx, team: Str, id: Str, look: LookNumber, counts: Counts) {
+  spec is_pipeline = has_role(old state, tx, team, :pipeline)
+  claim if (old state).experiment(team, id) is none { fails }
+
+  // A look that's sent again costs nothing and earns nothing.
+  claim if (old state).experiment(team, id) is some(was) and look <= was.outcomes.size {
+    succeeds == (is_pipeline and counts == was.outcomes[look - 1].counts)
+      and state.team(team) == (old state).team(team)
+      and state.experiment(team, id) == some(was)
+  }
+
+  // A look that's due was paid for already, so it's taken even if the budget is empty.
+  claim if (old state).experiment(team, id) is some(was) and look > was.outcomes.size {
+    succeeds == (is_pipeline and was.is_due(look - 1, counts))
+      and if succeeds {
+        state.experiment(team, id) is some(saved)
+          and saved.outcomes.size == look
+          and saved.outcomes[look - 1].counts == counts
+          and saved.outcomes[look - 1].p_value == counts.p_value()
+          and budget_of(state, team) == budget_of(old state, team) + saved.reward
+      }
+  }
+
+  look_routes.record(edit state, tx, team, id, look, counts)
+}
