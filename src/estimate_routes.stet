@@ -7,7 +7,7 @@ import ./budget { Budget }
 import ./evidence { Chance, Counts, million, Visitors }
 import ./experiment { Stake }
 import ./power
-import ./state { database }
+import ./state { database, State }
 
 pub fn add_routes(edit router: http.Router<Text>) { router.read("GET /teams/:team/estimate", show) }
 
@@ -48,12 +48,14 @@ pub fn next_test(funds: Budget, seen: Counts, stake: Chance) -> Estimate {
   estimate(funds, seen.smaller_arm(), baseline, min(stake, funds.available()))
 }
 
-data Question is http.Query { visitors: Visitors, baseline: Chance, stake: Stake? }
+pub data Question is http.Query { visitors: Visitors, baseline: Chance, stake: Stake? }
 
 fn show(caller: SignedIn<Text>, request: Request, team: Str, question: Question) -> Estimate {
-  database.read(request, state => {
-    funds = access.team(state, access.viewer_for(state, caller, team)).budget
-    stake = question.stake else min(funds.available(), million)
-    estimate(funds, question.visitors, question.baseline, stake)
-  })
+  database.read(request, state => answer(state, caller, team, question))
+}
+
+pub fn answer(state: State, caller: SignedIn<Text>, team: Str, question: Question) -> Estimate {
+  funds = access.team(state, access.viewer_for(state, caller, team)).budget
+  stake = question.stake else min(funds.available(), million)
+  estimate(funds, question.visitors, question.baseline, stake)
 }

@@ -88,18 +88,27 @@ fn list(
   team: Str,
   wanted: Wanted,
 ) -> Listing<ExperimentView> {
-  database.read(request, state => {
-    viewer = access.viewer_for(state, caller, team)
-    rows = state.experiments.all().under(viewer.team_id())
-    page = rows.page(wanted.from, wanted.limit, ((_, id), stored) => view(id, viewer.open(stored)))
-    Listing { items: page.items, next: page.next }
-  })
+  database.read(request, state => read_page(state, caller, team, wanted))
+}
+
+pub fn read_page(
+  state: State,
+  caller: SignedIn<Text>,
+  team: Str,
+  wanted: Wanted,
+) -> Listing<ExperimentView> {
+  viewer = access.viewer_for(state, caller, team)
+  rows = state.experiments.all().under(viewer.team_id())
+  page = rows.page(wanted.from, wanted.limit, ((_, id), stored) => view(id, viewer.open(stored)))
+  Listing { items: page.items, next: page.next }
 }
 
 fn show(caller: SignedIn<Text>, request: Request, team: Str, id: Str) -> ExperimentView {
-  database.read(request, state => {
-    view(id, access.experiment(state, access.viewer_for(state, caller, team), id))
-  })
+  database.read(request, state => read_one(state, caller, team, id))
+}
+
+pub fn read_one(state: State, caller: SignedIn<Text>, team: Str, id: Str) -> ExperimentView {
+  view(id, access.experiment(state, access.viewer_for(state, caller, team), id))
 }
 
 data NewPlan is Json { looks: Plan }

@@ -20,7 +20,7 @@ pub fn add_routes(edit router: http.Router<Text>) {
 // Clients count looks from 1.
 pub type LookNumber = Int where it >= 1
 
-data VerdictView {
+pub data VerdictView {
   look: Int,
   stake: Int,
   counts: Counts,
@@ -31,9 +31,9 @@ data VerdictView {
   next_test: Estimate,
 }
 
-VerdictView is Json
+pub VerdictView is Json
 
-fn view(team: Team, tested: Experiment, look: Size) -> VerdictView {
+pub fn view(team: Team, tested: Experiment, look: Size) -> VerdictView {
   require look < tested.outcomes.size
 
   // The numbers are that look's own.
@@ -107,10 +107,21 @@ fn show(
   id: Str,
   look: LookNumber,
 ) -> VerdictView {
-  database.read(request, state => {
-    viewer = access.viewer_for(state, caller, team)
-    tested = access.experiment(state, viewer, id)
-    if look > tested.outcomes.size { fail error.not_found() }
-    view(access.team(state, viewer), tested, look - 1)
-  })
+  // Reading a look saves nothing, so it costs nothing.
+  claim never uses saved_state.Store except [saved_state.Database.read]
+
+  database.read(request, state => read_one(state, caller, team, id, look))
+}
+
+pub fn read_one(
+  state: State,
+  caller: SignedIn<Text>,
+  team: Str,
+  id: Str,
+  look: LookNumber,
+) -> VerdictView {
+  viewer = access.viewer_for(state, caller, team)
+  tested = access.experiment(state, viewer, id)
+  if look > tested.outcomes.size { fail error.not_found() }
+  view(access.team(state, viewer), tested, look - 1)
 }

@@ -25,6 +25,11 @@ import ./team_routes
 claim never uses private_rows.read_as except [access.admit, state.State.rules]
 
 fn add_routes(edit router: http.Router<Text>) {
+  // No GET is added as a write, and the compiler checks that any other route saves nothing.
+  claim before http.Router.adds(_, route, _) {
+    not (route.writes and route.text.starts_with("GET "))
+  }
+
   accounts.add_routes(edit router)
   team_routes.add_routes(edit router)
   member_routes.add_routes(edit router)

@@ -3,12 +3,14 @@
 //
 // Nothing calls this code. Each function makes the one call that its route makes. The claims are
 // kept off the routes' own functions, because the proofs of the rules have to look inside those.
+import server/http { SignedIn }
 import server/saved_state { Tx }
 import ./budget { Millionths }
+import ./estimate_routes { Estimate, Question }
 import ./evidence { Counts }
 import ./experiment { Plan }
 import ./experiment_routes { ExperimentView, NewExperiment }
-import ./look_routes { LookNumber }
+import ./look_routes { LookNumber, VerdictView }
 import ./state { analyst_role, Role, State }
 import ./team_routes { TeamView }
 
@@ -123,4 +125,64 @@ pub fn reporting(edit state: State, tx: Tx, team: Str, id: Str, look: LookNumber
   }
 
   look_routes.record(edit state, tx, team, id, look, counts)
+}
+
+spec fn may_see(state: State, caller: SignedIn<Text>, team: Str) -> Bool {
+  state.team(team) is not none
+    and (caller.role >= analyst_role or state.roles.row((team, caller.id)) is not none)
+}
+
+pub fn reading_a_team(state: State, caller: SignedIn<Text>, team: Str) -> TeamView {
+  claim succeeds == may_see(state, caller, team)
+  claim if succeeds {
+    state.team(team) is some(saved) and result == team_routes.view(team, saved)
+  }
+
+  team_routes.read_one(state, caller, team)
+}
+
+pub fn reading_an_experiment(
+  state: State,
+  caller: SignedIn<Text>,
+  team: Str,
+  id: Str,
+) -> ExperimentView {
+  claim succeeds == (may_see(state, caller, team) and state.experiment(team, id) is not none)
+  claim if succeeds {
+    state.experiment(team, id) is some(saved) and result == experiment_routes.view(id, saved)
+  }
+
+  experiment_routes.read_one(state, caller, team, id)
+}
+
+pub fn reading_a_look(
+  state: State,
+  caller: SignedIn<Text>,
+  team: Str,
+  id: Str,
+  look: LookNumber,
+) -> VerdictView {
+  claim succeeds
+    == (may_see(state, caller, team)
+      and state.experiment(team, id) is some(saved)
+      and look <= saved.outcomes.size)
+  claim if succeeds {
+    state.team(team) is some(owner)
+      and state.experiment(team, id) is some(saved)
+      and result == look_routes.view(owner, saved, look - 1)
+  }
+
+  look_routes.read_one(state, caller, team, id, look)
+}
+
+pub fn estimating(state: State, caller: SignedIn<Text>, team: Str, question: Question) -> Estimate {
+  claim succeeds == may_see(state, caller, team)
+  claim if succeeds {
+    result.visitors == question.visitors
+      and result.baseline == question.baseline
+      and result.stake == (question.stake else min(budget_of(state, team), 1_000_000))
+      and result.is_affordable == (1 <= result.stake <= budget_of(state, team))
+  }
+
+  estimate_routes.answer(state, caller, team, question)
 }

@@ -60,17 +60,20 @@ fn create(analyst: Staff<Text>, request: Request, new: NewTeam) -> Response {
 }
 
 fn list(caller: SignedIn<Text>, request: Request, wanted: Wanted) -> Listing<TeamView> {
-  database.read(request, state => {
-    ids = access.visible_teams(state, caller, wanted.from, wanted.limit)
-    items = ids.items.map(id => view(id, access.team(state, access.viewer_for(state, caller, id))))
-    Listing { items, next: ids.next }
-  })
+  database.read(request, state => read_page(state, caller, wanted))
+}
+
+pub fn read_page(state: State, caller: SignedIn<Text>, wanted: Wanted) -> Listing<TeamView> {
+  ids = access.visible_teams(state, caller, wanted.from, wanted.limit)
+  Listing { items: ids.items.map(id => read_one(state, caller, id)), next: ids.next }
 }
 
 fn show(caller: SignedIn<Text>, request: Request, team: Str) -> TeamView {
-  database.read(request, state => {
-    view(team, access.team(state, access.viewer_for(state, caller, team)))
-  })
+  database.read(request, state => read_one(state, caller, team))
+}
+
+pub fn read_one(state: State, caller: SignedIn<Text>, team: Str) -> TeamView {
+  view(team, access.team(state, access.viewer_for(state, caller, team)))
 }
 
 data Grant is Json { granted: Millionths }
