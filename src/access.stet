@@ -5,6 +5,7 @@ import server/private_rows { Private, Reader }
 import server/saved_state { Tx }
 import server/store
 import ./experiment { Experiment }
+import ./paging { Wanted }
 import ./state { analyst_role, Role, State, Team }
 
 // Someone who may see one team: an analyst, or a member who has a role in it.
@@ -41,6 +42,21 @@ pub fn Viewer.must_be(self, role: Role) {
 
 pub fn Viewer.open<T>(self, stored: Private<T>) -> read T {
   stored.read(@reader) else panic("a row is kept under the id of its own team")
+}
+
+// A row's key isn't private, and a page's `next` shows one. So each caller has to prove that `rows`
+// has none of another team's, not even to skip.
+pub fn Viewer.page<V: Copy + Owned, Item: Owned>(
+  self,
+  take rows: store.Iter<(Text, Text), V>,
+  wanted: Wanted,
+  to_item: fn((Text, Text), V) -> Item,
+) -> store.Page<Item> {
+  proved require every key: (Text, Text) {
+    rows.plan.rows.get(key) is none or key.0 == @reader.owner
+  }
+
+  rows.page(wanted.from, wanted.limit, (key, row) => to_item(key, row))
 }
 
 pub fn team(state: State, viewer: Viewer) -> Team {

@@ -99,7 +99,7 @@ pub fn read_page(
 ) -> Listing<ExperimentView> {
   viewer = access.viewer_for(state, caller, team)
   rows = state.experiments.all().under(viewer.team_id())
-  page = rows.page(wanted.from, wanted.limit, ((_, id), stored) => view(id, viewer.open(stored)))
+  page = viewer.page(rows, wanted, ((_, id), stored) => view(id, viewer.open(stored)))
   Listing { items: page.items, next: page.next }
 }
 

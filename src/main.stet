@@ -11,18 +11,23 @@ import server/http
 import server/members
 import server/private_rows
 import server/saved_state
+import server/store
 import ./access
 import ./accounts
 import ./estimate_routes
 import ./experiment_routes
 import ./look_routes
 import ./member_routes
+import ./privacy
 import ./promises
 import ./state { analyst_role, database }
 import ./team_routes
 
 // A team's rows can be read only for an analyst or for one of its members.
 claim never uses private_rows.read_as except [access.admit, state.State.rules]
+
+// Every list is a page of one team's rows, or of the caller's own teams.
+claim never uses store.Iter.page except [access.Viewer.page, access.visible_teams]
 
 fn add_routes(edit router: http.Router<Text>) {
   // No GET is added as a write, and the compiler checks that any other route saves nothing.

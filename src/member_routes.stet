@@ -2,10 +2,11 @@
 import error
 import json { Json }
 import server/http { Request, Response, SignedIn, Staff }
+import server/store
 import server/verbs { Verbs }
 import ./access
 import ./paging { Listing, Wanted }
-import ./state { database, Role }
+import ./state { database, Role, State }
 
 pub fn add_routes(edit router: http.Router<Text>) {
   router.read("GET /teams/:team/members", list)
@@ -21,12 +22,7 @@ fn list(
   team: Str,
   wanted: Wanted,
 ) -> Listing<MemberView> {
-  page = database.read(request, state => {
-    viewer = access.viewer_for(state, caller, team)
-    rows = state.roles.all().under(viewer.team_id())
-    rows.page(wanted.from, wanted.limit, ((_, id), role) => (id, role))
-  })
-
+  page = database.read(request, state => read_page(state, caller, team, wanted))
   accounts = database.members()
   items = page.items.map(((id, role)) => {
     account = accounts.get(id) else panic("accounts are never removed")
@@ -34,6 +30,18 @@ fn list(
   })
 
   Listing { items, next: page.next }
+}
+
+// Each item is a member's id and their role.
+pub fn read_page(
+  state: State,
+  caller: SignedIn<Text>,
+  team: Str,
+  wanted: Wanted,
+) -> store.Page<(Text, Role)> {
+  viewer = access.viewer_for(state, caller, team)
+  rows = state.roles.all().under(viewer.team_id())
+  viewer.page(rows, wanted, ((_, id), role) => (id, role))
 }
 
 data Appointment is Json { role: Role }

@@ -1,0 +1,188 @@
+// Proves that a team's budget, experiments and results make no difference to what an outsider is
+// told. Each proof makes a request with and without a change to them. Nothing calls this code, and
+// a new route needs a proof of its own here.
+import error
+import server/http { SignedIn }
+import server/private_rows { Private }
+import server/store
+import ./estimate_routes { Question }
+import ./experiment { Experiment }
+import ./experiment_routes { ExperimentView }
+import ./look_routes { LookNumber }
+import ./member_routes
+import ./paging { Listing, Wanted }
+import ./state { analyst_role, State, Team }
+import ./team_routes
+
+// Any change to one of a team's rows. None removes the row.
+pub type Change = team(Private<Team>?) | experiment(Text, Private<Experiment>?)
+
+pub data Secret { team: Text, change: Change }
+
+fn Secret.apply(self, edit state: State) {
+  match @change {
+    :team(some(row)) => state.teams.put(@team, row)
+    :team(none) => state.teams.remove(@team)
+    :experiment(id, some(row)) => state.experiments.put((@team, id), row)
+    :experiment(id, none) => state.experiments.remove((@team, id))
+  }
+}
+
+// This doesn't ask access.stet, or a slip there would change the claims along with the code.
+fn Secret.is_open_to(self, state: State, user: Str, rank: Int) -> Bool {
+  rank >= analyst_role or state.roles.has((@team, user))
+}
+
+// A refusal can give a secret away too.
+type Told<T> = replied(T) | refused(error.Error)
+
+fn told<T>(request: fn() -> T fails error.Error) -> Told<T> {
+  :replied(request() catch refusal { return :refused(refusal) })
+}
+
+fn Secret.survives_read<T: Owned>(
+  self,
+  edit state: State,
+  caller: SignedIn<Text>,
+  read: fn(State) -> T fails error.Error,
+) -> ProofOnly<Bool> fails nothing {
+  if @is_open_to(state, caller.id, caller.role) { return proof_only(true) }
+  before = told(() => read(state))
+  @apply(edit state)
+  after = told(() => read(state))
+  proof_only(identical(before, after))
+}
+
+// In each of these, `team` is the one in the path: the secret's, the caller's own or any other.
+pub fn kept_from_team_list(
+  edit state: State,
+  secret: Secret,
+  caller: SignedIn<Text>,
+  wanted: Wanted,
+) -> ProofOnly<Bool> {
+  claim result
+
+  secret.survives_read(edit state, caller, now => team_routes.read_page(now, caller, wanted))
+}
+
+pub fn kept_from_team(
+  edit state: State,
+  secret: Secret,
+  caller: SignedIn<Text>,
+  team: Str,
+) -> ProofOnly<Bool> {
+  claim result
+
+  secret.survives_read(edit state, caller, now => team_routes.read_one(now, caller, team))
+}
+
+pub fn kept_from_member_list(
+  edit state: State,
+  secret: Secret,
+  caller: SignedIn<Text>,
+  team: Str,
+  wanted: Wanted,
+) -> ProofOnly<Bool> {
+  claim result
+
+  secret.survives_read(
+    edit state,
+    caller,
+    now => member_routes.read_page(now, caller, team, wanted),
+  )
+}
+
+pub fn kept_from_experiment(
+  edit state: State,
+  secret: Secret,
+  caller: SignedIn<Text>,
+  team: Str,
+  id: Str,
+) -> ProofOnly<Bool> {
+  claim result
+
+  secret.survives_read(edit state, caller, now => experiment_routes.read_one(now, caller, team, id))
+}
+
+pub fn kept_from_look(
+  edit state: State,
+  secret: Secret,
+  caller: SignedIn<Text>,
+  team: Str,
+  id: Str,
+  look: LookNumber,
+) -> ProofOnly<Bool> {
+  claim result
+
+  secret.survives_read(edit state, caller, now => look_routes.read_one(now, caller, team, id, look))
+}
+
+pub fn kept_from_estimate(
+  edit state: State,
+  secret: Secret,
+  caller: SignedIn<Text>,
+  team: Str,
+  question: Question,
+) -> ProofOnly<Bool> {
+  claim result
+
+  secret.survives_read(
+    edit state,
+    caller,
+    now => estimate_routes.answer(now, caller, team, question),
+  )
+}
+
+pub fn kept_from_experiment_list(
+  edit state: State,
+  secret: Secret,
+  caller: SignedIn<Text>,
+  team: Str,
+  wanted: Wanted,
+) -> ProofOnly<Bool> {
+  claim result
+
+  // The store doesn't claim that a page stays the same when other rows of its table change. So
+  // this case has `listing_experiments` instead.
+  if team != secret.team and secret.change is :experiment(_, _) { return proof_only(true) }
+
+  secret.survives_read(
+    edit state,
+    caller,
+    now => experiment_routes.read_page(now, caller, team, wanted),
+  )
+}
+
+// A list has only its team's experiments, and its `next` is the one that the store made. The store
+// is given no other team's rows to make it from, as `Viewer.page` requires.
+pub fn listing_experiments(
+  state: State,
+  caller: SignedIn<Text>,
+  team: Str,
+  wanted: Wanted,
+) -> Listing<ExperimentView> {
+  // `State.rules` keeps this true.
+  spec is_filed = every key: (Text, Text) {
+    if state.experiments.row(key) is some(row) { row.owner == key.0 }
+  }
+
+  claim if succeeds and is_filed {
+    every item in result.items {
+      state.experiment(team, item.id) is some(saved)
+        and item == experiment_routes.view(item.id, saved)
+    }
+  }
+
+  claim if succeeds {
+    any store.Iter<(Text, Text), Private<Experiment>>.page<ExperimentView>(
+      _, from, limit, _, _,
+    ) returned page {
+      from == wanted.from
+        and limit == wanted.limit
+        and result.items == page.items
+        and result.next == page.next
+    }
+  }
+
+  experiment_routes.read_page(state, caller, team, wanted)
+}
