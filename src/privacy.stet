@@ -4,10 +4,12 @@
 import error
 import server/http { SignedIn }
 import server/private_rows { Private }
+import server/saved_state { Tx }
 import server/store
 import ./estimate_routes { Question }
-import ./experiment { Experiment }
-import ./experiment_routes { ExperimentView }
+import ./evidence { Counts }
+import ./experiment { Experiment, Plan }
+import ./experiment_routes { ExperimentView, NewExperiment }
 import ./look_routes { LookNumber }
 import ./member_routes
 import ./paging { Listing, Wanted }
@@ -51,6 +53,35 @@ fn Secret.survives_read<T: Owned>(
   @apply(edit state)
   after = told(() => read(state))
   proof_only(identical(before, after))
+}
+
+// A write could also give a secret away by what it saves in another team's rows.
+fn Secret.survives_write<T: Owned>(
+  self,
+  state: State,
+  tx: Tx,
+  write: fn(edit State) -> T fails error.Error,
+) -> ProofOnly<Bool> fails nothing {
+  if @is_open_to(state, tx.user_id, tx.role) { return proof_only(true) }
+
+  var plain = copy state, changed = copy state
+
+  // allow(lost-edit): The copies are only compared.
+  @apply(edit changed)
+
+  // allow(lost-edit): The copies are only compared.
+  told_if_plain = told(() => write(edit plain))
+  told_if_changed = told(() => write(edit changed))
+  proof_only(identical(told_if_plain, told_if_changed) and agree_outside(plain, changed, @team))
+}
+
+spec fn agree_outside(one: State, other: State, team: Str) -> Bool {
+  identical(one.roles, other.roles) and every key: (Text, Text) {
+    if key.0 != team {
+      identical(one.teams.row(key.0), other.teams.row(key.0))
+        and identical(one.experiments.row(key), other.experiments.row(key))
+    }
+  }
 }
 
 // In each of these, `team` is the one in the path: the secret's, the caller's own or any other.
@@ -185,4 +216,73 @@ pub fn listing_experiments(
   }
 
   experiment_routes.read_page(state, caller, team, wanted)
+}
+
+// The other writes are only for analysts, who may see every team.
+pub fn kept_from_stake(
+  state: State,
+  secret: Secret,
+  tx: Tx,
+  team: Str,
+  id: Str,
+  new: NewExperiment,
+) -> ProofOnly<Bool> {
+  claim result
+
+  secret.survives_write(
+    state,
+    tx,
+    (edit now) => experiment_routes.add_stake(edit now, tx, team, id, new),
+  )
+}
+
+pub fn kept_from_restake(
+  state: State,
+  secret: Secret,
+  tx: Tx,
+  team: Str,
+  id: Str,
+  plan: Plan,
+) -> ProofOnly<Bool> {
+  claim result
+
+  secret.survives_write(
+    state,
+    tx,
+    (edit now) => experiment_routes.change_stake(edit now, tx, team, id, plan),
+  )
+}
+
+pub fn kept_from_cancel(
+  state: State,
+  secret: Secret,
+  tx: Tx,
+  team: Str,
+  id: Str,
+) -> ProofOnly<Bool> {
+  claim result
+
+  secret.survives_write(
+    state,
+    tx,
+    (edit now) => experiment_routes.return_stake(edit now, tx, team, id),
+  )
+}
+
+pub fn kept_from_report(
+  state: State,
+  secret: Secret,
+  tx: Tx,
+  team: Str,
+  id: Str,
+  look: LookNumber,
+  counts: Counts,
+) -> ProofOnly<Bool> {
+  claim result
+
+  secret.survives_write(
+    state,
+    tx,
+    (edit now) => look_routes.record(edit now, tx, team, id, look, counts),
+  )
 }
