@@ -4,6 +4,7 @@ import tasks
 import server/access_test { Customer }
 import server/request_search
 import server/scenarios { Reply, TestClient, anonymous, as_user, kill, start }
+import server/two_worlds
 import ./helpers { counts }
 
 with scenarios
@@ -375,4 +376,93 @@ test "each route keeps teams apart" {
 test "no sequence of requests breaks a rule" (seed: request_search.Seed) {
   set_time_limit(5m)
   request_search.run(with_server, seed, set_up_customer)
+}
+
+// This finds each route by itself. It tries every combination of the scene's ids and numbers as
+// their inputs, and a scene with results in it doesn't finish. The next test has a fuller one.
+test "no route tells an outsider that we've staked" {
+  set_time_limit(10m)
+  two_worlds.run(with_server, worlds => {
+    (red, sam) = (new_crew("red"), as_user("sam").with_login(enter("/join", "sam")))
+    _ = worlds.secretly(owner: red.manager, outsiders: [sam], () => red.try_stake([1_000]))
+  })
+}
+
+// Every page of a list, one item at a time.
+fn pages(client: TestClient, path: Str) -> List<Text> {
+  var bodies = List<Text>(), from = ""
+  loop {
+    page = client.get("{path}?limit=1&from={from}")
+    bodies.push(page.body)
+    if page.json_at("next") == "null" { return bodies }
+    from = page.text_at("next")
+  }
+}
+
+// All that a crew is told of their own team, and by trying each route on the experiment `id` of the
+// team at `other_path`.
+fn Crew.all_told(self, other_path: Str, id: Str) -> List<Text> {
+  var told = List<Text>()
+  for list in ["/teams", "{@path}/members", "{@path}/experiments"] {
+    told.append(pages(@manager, list))
+  }
+
+  intruders = Crew { ..self, path: other_path }
+  var replies: List<Reply> = [intruders.try_stake([1]), intruders.try_stake([1_000_000])]
+  for team in [@path[..], other_path] {
+    path = "{team}/experiments/{id}"
+    estimate = "{team}/estimate?visitors=1000&baseline=50000"
+    for asked in [team, "{team}/members", "{team}/experiments", estimate, path, "{path}/looks/1"] {
+      replies.push(@manager.get(asked))
+    }
+
+    replies.extend([@restake(path, [1]), @cancel(path), @report(path, 1, 6)])
+  }
+
+  told + replies.map(reply => "{reply.status()} {reply.body}")
+}
+
+type Deed = restake | peek | win | cancel | spend_the_rest | get_a_grant | get_a_member
+
+fn Crew.carry_out(self, deed: Deed, test_path: Str) -> Reply {
+  match deed {
+    :restake => @restake(test_path, [10_000, 30_000])
+    :peek => @report(test_path, 1, 6)
+    :win => @report(test_path, 2, 9)
+    :cancel => @cancel(@stake([5_000]))
+    :spend_the_rest => @try_stake([@budget()])
+    :get_a_grant => @analyst.put("{@path}/grant", `{"granted":2000000}`)
+    :get_a_member => appoint(@analyst, @path, "sam", "manager").0.get(test_path)
+  }
+}
+
+test "nothing that we do changes another team's lists, pages or refusals" {
+  with_server(() => {
+    // Their rows are stored on either side of ours.
+    (blue, red, green) = (new_crew("blue"), new_crew("red"), new_crew("green"))
+    outsiders = [blue, green]
+    for crew in outsiders { _ = (crew.stake([5_000]), crew.stake([5_000])) }
+
+    // They can't even tell our team and experiment from ones that don't exist.
+    at_first = outsiders.map(crew => crew.all_told("/teams/none", "none"))
+    id = red.try_stake([10_000]).text_at("id")
+    for deed in Deed.all {
+      expect red.carry_out(deed, "{red.path}/experiments/{id}").status() is 200 | 201
+      expect outsiders.map(crew => crew.all_told(red.path, id)) == at_first
+    }
+  })
+}
+
+test "someone who was dismissed can't get an old reply by repeating a request" {
+  with_server(() => {
+    red = new_crew("red")
+    (sam, membership) = appoint(red.analyst, red.path, "sam", "manager")
+    keyed = Crew { ..red, manager: sam.with_header("idempotency-key", "first test") }
+    expect keyed.try_stake([5_000]).contains("red button")
+
+    expect red.analyst.delete(membership).status() == 204
+    repeated = keyed.try_stake([5_000])
+    expect repeated.status() == 409 and not repeated.contains("red button")
+    expect red.budget() == 95_000
+  })
 }
