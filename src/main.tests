@@ -1,11 +1,13 @@
 // These tests run the real server on a simulated network, disk and clock.
 import json
+import random
 import tasks
 import server/access_test { Customer }
 import server/request_search
 import server/scenarios { Reply, TestClient, anonymous, as_user, kill, start }
 import server/two_worlds
 import ./helpers { counts }
+import ./model { Ledger, Showing }
 
 with scenarios
 
@@ -30,9 +32,10 @@ fn appoint(analyst: TestClient, team_path: Str, name: Str, role: Str) -> (TestCl
 data Crew { name: Text, path: Text, analyst: TestClient, manager: TestClient, pipeline: TestClient }
 
 // Makes a team that has a budget of 100,000, a manager and a pipeline.
-fn new_crew(name: Str) -> Crew {
+fn new_crew(name: Str, reward_percent: Int = 50) -> Crew {
   analyst = log_in_analyst()
-  team = analyst.post("/teams", json.object().put("name", name).put("granted", 100_000).finish())
+  fields = json.object().put("name", name).put("granted", 100_000)
+  team = analyst.post("/teams", fields.put("reward_percent", reward_percent).finish())
   path = "/teams/{team.text_at("id")}"
   (manager, _) = appoint(analyst, path, "{name}-manager", "manager")
   (pipeline, _) = appoint(analyst, path, "{name}-pipeline", "pipeline")
@@ -337,6 +340,105 @@ test "a verdict says what another test could detect with what's left" {
     broke = red.manager.get("{path}/looks/1")
     expect broke.int_at("next_test.stake") == 0
       and broke.json_at("next_test.detectable_lift") == "null"
+  })
+}
+
+// A team on the server, the paths of its experiments, and what the model says of it.
+data Modeled { crew: Crew, ledger: Ledger, paths: List<Text> = [] }
+
+fn pick<T: Copy + Owned>(edit rng: random.Rng, choices: [T]) -> T {
+  choices[rng.below(choices.size)]
+}
+
+// Sends one request, and expects the answer that the model gives. Returns its error code.
+fn Modeled.step(edit self, edit rng: random.Rng) -> Text {
+  // These are either side of the model's p-values, and of what the team can afford.
+  amounts = [293, 294, 4_645, 4_646, 36_616, 36_617, max(@ledger.budget(), 1), @ledger.budget() + 1]
+  stakes = List.filled_by(pick(edit rng, [1, 2, 2, 2]), _ => min(pick(edit rng, amounts), 500_000))
+  which = max(@paths.size - 1 - rng.below(2), 0)
+  (expected, reply) = match if @paths.is_empty() { 0 } else { rng.below(10) } {
+    0 | 1 => (@ledger.stake(stakes), @crew.try_stake(stakes))
+    2 => (@ledger.restake(which, stakes), @crew.restake(@paths[which], stakes))
+    3 => (@ledger.cancel(which), @crew.cancel(@paths[which]))
+    4 => {
+      granted =
+        max(@ledger.granted - @ledger.budget() + pick(edit rng, [-1, 0, 200_000, 400_000]), 0)
+      body = json.object().put("granted", granted).finish()
+      (@ledger.grant(granted), @crew.analyst.put("{@crew.path}/grant", body))
+    }
+    else => {
+      due = min(@ledger.trials[which].seen.size + 1, 2)
+      (look, showing) = (pick(edit rng, [1, 2, due, due]), pick(edit rng, Showing.all))
+      verdict = @crew.report(@paths[which], look, showing.percent)
+      if verdict.status() == 200 {
+        expect verdict.body == @crew.manager.get("{@paths[which]}/looks/{look}").body
+      }
+
+      (@ledger.report(which, look, showing), verdict)
+    }
+  }
+
+  expect expected == if reply.status() < 300 { "" } else { reply.text_at("error") }
+  if reply.status() == 201 {
+    @paths.push("{@crew.path}/experiments/{reply.text_at("id")}")
+  }
+
+  expected
+}
+
+fn Modeled.expect_all_to_agree(self) {
+  listed = @crew.manager.get("{@crew.path}/experiments?limit=200")
+  expect listed.int_at("items.size") == @ledger.trials.size
+  for i, trial in @ledger.trials {
+    shown = @crew.pipeline.get(@paths[i])
+    expect shown.body == listed.json_at("items.{i}")
+    expect shown.text_at("status") == trial.status() and shown.int_at("stake") == trial.stakes.sum()
+    expect shown.int_at("reward") == @ledger.reward(trial)
+    expect @crew.manager.get("{@paths[i]}/looks/{trial.seen.size + 1}").status() == 404
+    for at, showing in trial.seen {
+      look = @crew.manager.get("{@paths[i]}/looks/{at + 1}")
+      expect look.text_at("verdict") == trial.verdict(at)
+      expect look.int_at("p_value") == showing.p_values[at]
+        and look.int_at("stake") == trial.stakes[at]
+      expect look.int_at("reward")
+        == if trial.verdict(at) == "win" { @ledger.reward(trial) } else { 0 }
+      expect look.int_at("budget") == @ledger.budget()
+    }
+  }
+}
+
+// Plays two teams against the model, and returns the error codes that came up.
+fn play_against_model(seed: u64, steps: Int) -> Set<Text> {
+  var rng = random.new(seed), codes = Set<Text>()
+  var teams = [("red", 99), ("blue", 33)].map(((name, reward_percent)) => Modeled {
+    crew: new_crew(name, reward_percent),
+    ledger: Ledger { granted: 100_000, reward_percent },
+  })
+
+  for _ in 0..steps {
+    codes.add(teams[rng.below(2)].step(edit rng))
+    if rng.below(40) == 0 {
+      kill()
+      start([])
+    }
+
+    for team in teams { expect team.crew.budget() == team.ledger.budget() }
+  }
+
+  for team in teams { team.expect_all_to_agree() }
+  codes
+}
+
+test "the server agrees with a plain model, through restarts" (seed: u8) {
+  set_time_limit(5m)
+  with_server(() => { _ = play_against_model(u64(seed), 60) })
+}
+
+test "a long run against the model meets each of its refusals" {
+  with_server(() => {
+    expect play_against_model(1, 600).keys().sorted().join(" ").trim()
+      == "already_reported already_spent already_won canceled counts_fell not_found out_of_order "
+        + "over_budget stake_locked"
   })
 }
 
