@@ -62,6 +62,12 @@ pub type Experiment {
   claim every i, outcome in @outcomes {
     if outcome.is_win { i == @outcomes.size - 1 }
   }
+  // No method, even one that's added later, can make up a p-value.
+  claim every method {
+    every i in old @outcomes.size..@outcomes.size {
+      @outcomes[i].p_value == @outcomes[i].counts.p_value()
+    }
+  }
 
 pub Experiment is store.Row, Equal
 
