@@ -16,7 +16,7 @@ The spec is a short brief. These are the answers that the service gives until th
 3. Once any results have arrived, nobody can change the stake, take it back or rewrite a result.
 4. A win is declared only when the evidence passes the threshold bought for that look, and never for a variant that did no better than the control.
 5. Reading a look again, or sending it again, costs nothing and earns nothing.
-6. A discovery is rewarded once, with less than it cost.
+6. A discovery is rewarded once, at our own team's percentage, with less than it cost.
 7. Only an analyst grants budget, only our managers stake it, only our pipeline reports results, and no other team sees any of it.
 
 ## Other rules
