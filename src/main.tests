@@ -285,6 +285,22 @@ test "when results race a cancellation, only one of them counts" {
   })
 }
 
+test "when results race the pipeline's dismissal, they're either refused or saved" {
+  with_server(() => {
+    red = new_crew("red")
+    (etl, membership) = appoint(red.analyst, red.path, "etl", "pipeline")
+    (path, leaving) = (red.stake([40_000]), Crew { ..red, pipeline: etl })
+    statuses = simulate(only: [], () => tasks.map_index(2, i => {
+      reply = if i == 0 { leaving.report(path, 1, 9) } else { red.analyst.delete(membership) }
+      reply.status()
+    }))
+
+    expect statuses[1] == 204
+    outcome = (statuses[0], red.manager.get(path).text_at("status"), red.budget())
+    expect outcome is (200, "won", 80_000) | (404, "planned", 60_000)
+  })
+}
+
 test "a discovery is rewarded once, however many report it at the same time" {
   with_server(() => {
     red = new_crew("red")
