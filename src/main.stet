@@ -29,6 +29,12 @@ claim never uses private_rows.read_as except [access.admit, state.State.rules]
 // Every list is a page of one team's rows, or of the caller's own teams.
 claim never uses store.Iter.page except [access.Viewer.page, access.visible_teams]
 
+// A route makes its reply inside its write. A read after it could be refused, as when the caller
+// has just lost their role, and they'd take what was saved for lost.
+claim before saved_state.Database.read(_, _, _) inside http.run_route {
+  saved_state.Database.write never called
+}
+
 fn add_routes(edit router: http.Router<Text>) {
   // No GET is added as a write, and the compiler checks that any other route saves nothing.
   claim before http.Router.adds(_, route, _) {
