@@ -26,7 +26,7 @@ The spec is a short brief. These are the answers that the service gives until th
 - Counts are running totals and can't fall. `purchases` counts visitors who bought, so it's at most `visitors`.
 - A reported look can't be corrected, even by an analyst, who can make up for a mistake with a larger grant.
 - A p-value is shown rounded down, so 0 means under a millionth. It's first raised by less than a billionth of itself, so that rounding never makes a win.
-- A reread look has the same counts, p-value, verdict and reward. Its `budget` and `next_test` are as of now.
+- A reread look has the same counts, p-value, verdict and reward. Its `budget` and `next_test` are as of now, unless a report is repeated under its `idempotency-key`, which gets the first reply.
 - `next_test` assumes the look's smaller arm, its control's rate, and the experiment's stake, or the whole budget if that's less. `GET estimate` with no `stake` assumes the whole budget, up to 1000000.
 - Anyone may make an account, which sees nothing until an analyst gives it a role. A member has one role in each team. An analyst needs a role too, to stake or report. Another team's paths get 404.
 - A session lasts 30 days, so a pipeline has to log in again. Accounts, teams and experiments are never deleted.

@@ -15,6 +15,9 @@ pub fn update(edit state: State, viewer: Viewer, id: Str, changed: Experiment) {
   paid = access.experiment(state, viewer, id).cost()
   charge(edit state, viewer, changed.cost() - paid)
   state.experiments.put((viewer.team_id(), id), Private(viewer.team_id(), changed))
+
+  // Without this step, the proof that a reported look balances the books runs out of search.
+  prove state.balances_since(old state)
 }
 
 fn charge(edit state: State, viewer: Viewer, amount: Int) {

@@ -81,14 +81,10 @@ fn report(
   look: LookNumber,
   counts: Counts,
 ) -> Response {
-  saved = database.write(request, caller, (state, tx) => {
+  database.write(request, caller, (state, tx) => {
     record(edit state, tx, team, id, look, counts)
-    http.empty(204)
+    http.json_of(200, read_one(state, caller, team, id, look))
   })
-
-  // The reply is read afterward, so that other writers don't wait for its estimate.
-  if saved.status != 204 { return saved }
-  http.json_of(200, show(caller, request, team, id, look))
 }
 
 pub fn record(edit state: State, tx: Tx, team: Str, id: Str, look: LookNumber, counts: Counts) {

@@ -222,6 +222,24 @@ test "each look gets a verdict, and rereading or resending it is free" {
   })
 }
 
+test "a report that's repeated under its key gets the first reply, until the pipeline is dismissed" {
+  with_server(() => {
+    red = new_crew("red")
+    (etl, membership) = appoint(red.analyst, red.path, "etl", "pipeline")
+    keyed = Crew { ..red, pipeline: etl.with_header("idempotency-key", "first look") }
+    path = red.stake([40_000])
+    first = keyed.report(path, 1, 9)
+    expect first.int_at("budget") == 80_000
+
+    _ = red.stake([5_000])
+    expect keyed.report(path, 1, 9).body == first.body
+    expect red.report(path, 1, 9).int_at("budget") == 75_000
+
+    expect red.analyst.delete(membership).status() == 204
+    expect keyed.report(path, 1, 9).text_at("error") == "already_done"
+  })
+}
+
 test "the README's example gets the reply that it shows" {
   with_server(() => {
     red = new_crew("red")

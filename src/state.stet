@@ -63,6 +63,18 @@ fn spent_by(row: Private<Team>) -> Int {
   open(row).budget.spent
 }
 
+// Whether each team's spending has moved by just the change in what its experiments cost.
+pub fn State.balances_since(self, before: State) -> Bool {
+  @experiments.totals_match(
+    before.experiments,
+    key: row => row.owner,
+    amount: row => cost_of(row),
+    totals: @teams,
+    totals_before: before.teams,
+    total: row => spent_by(row),
+  )
+}
+
 fn keeps_grant(was: Private<Team>?, now: Private<Team>?) -> Bool {
   (earlier, later) = (open(was else return false), open(now else return false))
   later.budget.granted == earlier.budget.granted
@@ -123,15 +135,7 @@ pub State is saved_state.Stored {
     kept_appointed = tx.keeps_rule("only an analyst gives or takes a role", appointed)
     proved require kept_appointed
 
-    balanced = experiments.totals_match(
-      before.experiments,
-      key: row => row.owner,
-      amount: row => cost_of(row),
-      totals: teams,
-      totals_before: before.teams,
-      total: row => spent_by(row),
-    )
-
+    balanced = after.balances_since(before)
     kept_balanced = tx.keeps_rule("a team has spent what its experiments cost", balanced)
     proved require kept_balanced
 
