@@ -50,3 +50,6 @@ expect detectable_lift(10_000, 50_000, 0) is none
 expect detectable_lift(10_000, million, 25_000) is none
 expect detectable_lift(3, 100_000, 1_000) is none
 expect detectable_lift(1_000_000_000, 0, 25_000) == some(1)
+
+// The best result, none of two against two of two, has a p-value of a sixth.
+expect detectable_lift(2, 0, 160_000) is none
