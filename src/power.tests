@@ -2,6 +2,11 @@ import ./helpers { counts }
 
 // The chance of each number of purchases, leaving out those that are too rare to matter.
 fn likely_purchases(visitors: Int, rate: F64) -> List<(Int, F64)> {
+  // The chance that nobody buys could otherwise be too small for a float.
+  if rate > 0.5 {
+    return likely_purchases(visitors, 1.0 - rate).map(((rest, chance)) => (visitors - rest, chance))
+  }
+
   var likely = List<(Int, F64)>(), chance = (1.0 - rate).powi(visitors)
   for purchases in 0..=visitors {
     if chance > 1e-5 { likely.push((purchases, chance)) }
@@ -17,7 +22,8 @@ fn true_power(visitors: Int, baseline: Int, stake: Int) -> F64 {
   var power = 0.0
   for (control, control_chance) in likely_purchases(visitors, F64(baseline) / 1e6) {
     for (variant, variant_chance) in likely_purchases(visitors, F64(baseline + lift) / 1e6) {
-      if counts((visitors, control), (visitors, variant)).p_value() < stake {
+      seen = counts((visitors, control), (visitors, variant))
+      if seen.p_value() < stake and seen.variant_leads() {
         power += control_chance * variant_chance
       }
     }
@@ -34,6 +40,19 @@ test "the estimated lift is really found about four times in five" {
 test "with very few purchases, the estimate errs on the cautious side" {
   (visitors, baseline) = each((50, 0), (50, 10_000), (500, 0), (500, 10_000))
   expect true_power(visitors, baseline, each(1, 1_000, 25_000, 200_000)) >= 0.8
+}
+
+// The approximation is at its worst here, and at stakes just short of what some result needs.
+test "however few the visitors, an estimated lift is found more often than not" {
+  (visitors, baseline) = (each(1..=16), each(0, 10_000, 100_000, 500_000, 900_000))
+  for purchases in 1..=visitors {
+    needed = counts((visitors, 0), (visitors, purchases)).p_value()
+    for stake in [needed, needed + 1, million] {
+      if detectable_lift(visitors, baseline, stake) is not none {
+        expect true_power(visitors, baseline, stake) > 0.55
+      }
+    }
+  }
 }
 
 test "more visitors or a larger stake never need a larger lift" (
