@@ -1,6 +1,6 @@
 // Estimates how small a lift a test could detect. It uses the normal approximation with a
 // continuity correction, which is the usual one for Fisher's test. No verdict depends on it.
-import ./evidence { Chance, million, Visitors }
+import ./evidence { Arm, Chance, Counts, million, Visitors }
 
 // A normal variable is under this many standard deviations four times in five.
 const z_of_power = 0.8416212335729143
@@ -10,10 +10,10 @@ const z_of_power = 0.8416212335729143
 pub fn detectable_lift(visitors: Visitors, baseline: Chance, stake: Chance) -> Chance? {
   claim if result is some(lift) { stake > 0 and 1 <= lift <= million - baseline }
 
+  if not can_win(visitors, stake) { return none }
+
   var too_small = 0, enough = million - baseline
-  if stake == 0 or enough == 0 or not is_detectable(visitors, baseline, enough, stake) {
-    return none
-  }
+  if enough == 0 or not is_detectable(visitors, baseline, enough, stake) { return none }
 
   while enough - too_small > 1 {
     lift = (too_small + enough) / 2
@@ -21,6 +21,17 @@ pub fn detectable_lift(visitors: Visitors, baseline: Chance, stake: Chance) -> C
   }
 
   enough
+}
+
+// Whether even the best result would win, which the approximation can't tell for tiny arms.
+fn can_win(visitors: Visitors, stake: Chance) -> Bool {
+  arm = min(visitors, 12)  // From here on, that result's p-value is under a millionth.
+  best = Counts {
+    control: Arm { visitors: arm, purchases: 0 },
+    variant: Arm { visitors: arm, purchases: arm },
+  }
+
+  best.p_value() < stake
 }
 
 fn is_detectable(visitors: Visitors, baseline: Chance, lift: Chance, stake: Chance) -> Bool {

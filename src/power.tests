@@ -72,3 +72,5 @@ expect detectable_lift(1_000_000_000, 0, 25_000) == some(1)
 
 // The best result, none of two against two of two, has a p-value of a sixth.
 expect detectable_lift(2, 0, 160_000) is none
+expect detectable_lift(2, 0, 166_667) is not none
+expect detectable_lift(1_000, 0, 1) is not none
