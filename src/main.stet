@@ -36,9 +36,15 @@ claim before saved_state.Database.read(_, _, _) inside http.run_route {
 }
 
 fn add_routes(edit router: http.Router<Text>) {
-  // No GET is added as a write, and the compiler checks that any other route saves nothing.
+  // No GET is added as a write, even as one of several methods, and the compiler checks that any
+  // other route saves nothing.
   claim before http.Router.adds(_, route, _) {
-    not (route.writes and route.text.starts_with("GET "))
+    if route.writes {
+      route.text.starts_with("POST /")
+        or route.text.starts_with("PUT /")
+        or route.text.starts_with("PATCH /")
+        or route.text.starts_with("DELETE /")
+    }
   }
 
   accounts.add_routes(edit router)
