@@ -8,3 +8,7 @@ limits src/main.stet
   may edit ($DATA or data) including $MORE_DATA
   // A change that called this would be left out of the proofs of `State.rules`.
   nobody may use saved_state.Tx.skip_proof
+  // The rules take a change's user and role on trust. These would let a route make its caller an
+  // analyst, or act as someone else.
+  nobody may use members.allowed_by_app, saved_state.Tx.act_for, other opt-outs
+  only src/main may use members.add_admin_from_env, members.add_admin_from_env_with
