@@ -12,7 +12,8 @@ const max_experiments_per_team = 100_000
 
 pub data Team { name: Name, budget: Budget, reward_percent: RewardPercent }
 
-// A member has one role in a team, so whoever stakes on a test can't also report its results.
+// A member has one role in a team at a time, so only an analyst can let whoever staked on a test
+// report its results.
 pub type Role = manager | pipeline
 
 pub data RoleIndexes { member: store.Index<Text> }
