@@ -5,7 +5,7 @@ import server/saved_state { Tx }
 import server/verbs { Verbs }
 import ./access
 import ./books
-import ./experiment { Experiment, Name, Plan, Status, Verdict }
+import ./experiment { Experiment, Name, plan_of, Proposal, Status, Verdict }
 import ./paging { Listing, Wanted }
 import ./state { database, State }
 
@@ -59,7 +59,7 @@ pub fn view(id: Str, shown: Experiment) -> ExperimentView {
   }
 }
 
-pub data NewExperiment is Json { name: Name, looks: Plan }
+pub data NewExperiment is Json { name: Name, looks: Proposal }
 
 fn create(caller: SignedIn<Text>, request: Request, team: Str, new: NewExperiment) -> Response {
   database.write(request, caller, (state, tx) => {
@@ -77,7 +77,7 @@ pub fn add_stake(
 ) -> ExperimentView {
   manager = access.writer_for(state, tx, team)
   manager.must_be(:manager)
-  staked = Experiment(new.name, new.looks, access.team(state, manager).reward_percent)
+  staked = Experiment(new.name, plan_of(new.looks), access.team(state, manager).reward_percent)
   books.add(edit state, manager, id, staked)
   view(id, staked)
 }
@@ -111,7 +111,7 @@ pub fn read_one(state: State, caller: SignedIn<Text>, team: Str, id: Str) -> Exp
   view(id, access.experiment(state, access.viewer_for(state, caller, team), id))
 }
 
-data NewPlan is Json { looks: Plan }
+data NewPlan is Json { looks: Proposal }
 
 fn restake(caller: SignedIn<Text>, request: Request, team: Str, id: Str, new: NewPlan) -> Response {
   database.write(request, caller, (state, tx) => {
@@ -119,11 +119,17 @@ fn restake(caller: SignedIn<Text>, request: Request, team: Str, id: Str, new: Ne
   })
 }
 
-pub fn change_stake(edit state: State, tx: Tx, team: Str, id: Str, plan: Plan) -> ExperimentView {
+pub fn change_stake(
+  edit state: State,
+  tx: Tx,
+  team: Str,
+  id: Str,
+  looks: Proposal,
+) -> ExperimentView {
   manager = access.writer_for(state, tx, team)
   manager.must_be(:manager)
   var changed = access.experiment(state, manager, id)
-  changed.restake(plan) catch refusal { fail refusal.to_error() }
+  changed.restake(plan_of(looks)) catch refusal { fail refusal.to_error() }
   books.update(edit state, manager, id, changed)
   view(id, changed)
 }

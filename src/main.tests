@@ -44,6 +44,11 @@ fn new_crew(name: Str, reward_percent: Int = 50) -> Crew {
 
 fn Crew.budget(self) -> Int { @manager.get(@path).int_at("budget") }
 
+fn Crew.grant(self, granted: Int) {
+  expect @analyst.put("{@path}/grant", json.object().put("granted", granted).finish()).status()
+    == 200
+}
+
 // The first look is at 1,000 visitors in each arm, the second at 2,000, and so on.
 fn looks(stakes: [Int]) -> Text {
   planned = List.filled_by(stakes.size, i => {
@@ -185,8 +190,48 @@ test "a changed stake costs or returns the difference" {
     path = red.stake([10_000, 30_000])
     expect red.restake(path, [5_000]).status() == 200 and red.budget() == 95_000
     expect red.restake(path, [50_000, 50_000]).status() == 200 and red.budget() == 0
-    expect red.restake(path, [100_001]).text_at("error") == "over_budget"
-    expect red.manager.get(path).int_at("stake") == 100_000
+    expect red.restake(path, [99_999]).status() == 200 and red.try_stake([1]).status() == 201
+    expect red.restake(path, [100_000]).text_at("error") == "over_budget"
+    expect red.manager.get(path).int_at("stake") == 99_999
+  })
+}
+
+fn is_over_ceiling(reply: Reply) -> Bool {
+  reply.status() == 400
+    and reply.text_at("field") == "looks"
+    and reply.text_at("message") == "looks: can't stake more than 100000 in all"
+}
+
+test "an experiment's looks stake at most 10% in all" {
+  with_server(() => {
+    red = new_crew("red")
+    red.grant(2_000_000)
+    plan = `"looks":[{"visitors":5000,"stake":40000},{"visitors":10000,"stake":60000}]}`
+    staked = red.manager.post("{red.path}/experiments", `{"name":"Banner",` + plan)
+    expect staked.status() == 201 and red.budget() == 1_900_000
+
+    (path, over) = ("{red.path}/experiments/{staked.text_at("id")}", plan.replace("60000", "60001"))
+    expect is_over_ceiling(red.manager.post("{red.path}/experiments", `{"name":"Banner",` + over))
+    expect is_over_ceiling(red.manager.put("{path}/looks", "\{{over}"))
+    expect red.manager.get(path).body == staked.body and red.budget() == 1_900_000
+  })
+}
+
+test "a plan that's over the ceiling is told so, whatever its size and the budget" {
+  with_server(() => {
+    red = new_crew("red")
+    path = red.stake([100_000])
+    too_large: List<List<Int>> = [
+      [100_001],
+      [1_000_001],
+      [600_000, 600_000],
+      List.filled(100, 1_001),
+      List.filled(100, Int.max_value()),
+    ]
+
+    for stakes in too_large {
+      expect is_over_ceiling(red.try_stake(stakes)) and is_over_ceiling(red.restake(path, stakes))
+    }
   })
 }
 
@@ -386,8 +431,19 @@ fn pick<T: Copy + Owned>(edit rng: random.Rng, choices: [T]) -> T {
 
 // Sends one request, and expects the answer that the model gives. Returns its error code.
 fn Modeled.step(edit self, edit rng: random.Rng) -> Text {
-  // These are either side of the model's p-values, and of what the team can afford.
-  amounts = [293, 294, 4_645, 4_646, 36_616, 36_617, max(@ledger.budget(), 1), @ledger.budget() + 1]
+  // These are either side of the model's p-values, the ceiling and what the team can afford.
+  amounts = [
+    293,
+    294,
+    4_645,
+    4_646,
+    36_616,
+    36_617,
+    100_000,
+    100_001,
+    max(@ledger.budget(), 1),
+    @ledger.budget() + 1,
+  ]
   stakes = List.filled_by(pick(edit rng, [1, 2, 2, 2]), _ => min(pick(edit rng, amounts), 500_000))
   which = max(@paths.size - 1 - rng.below(2), 0)
   (expected, reply) = match if @paths.is_empty() { 0 } else { rng.below(10) } {
@@ -471,8 +527,8 @@ test "the server agrees with a plain model, through restarts" (seed: u8) {
 test "a long run against the model meets each of its refusals" {
   with_server(() => {
     expect play_against_model(1, 600).keys().sorted().join(" ").trim()
-      == "already_reported already_spent already_won canceled counts_fell not_found out_of_order "
-        + "over_budget stake_locked"
+      == "already_reported already_spent already_won bad_request canceled counts_fell not_found "
+        + "out_of_order over_budget stake_locked"
   })
 }
 
@@ -544,7 +600,11 @@ fn Crew.all_told(self, other_path: Str, id: Str) -> List<Text> {
   }
 
   intruders = Crew { ..self, path: other_path }
-  var replies: List<Reply> = [intruders.try_stake([1]), intruders.try_stake([1_000_000])]
+  var replies: List<Reply> = [
+    intruders.try_stake([1]),
+    intruders.try_stake([100_000]),
+    intruders.try_stake([1_000_000]),
+  ]
   for team in [@path[..], other_path] {
     path = "{team}/experiments/{id}"
     estimate = "{team}/estimate?visitors=1000&baseline=50000"

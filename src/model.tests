@@ -45,12 +45,14 @@ pub fn Ledger.grant(edit self, granted: Int) -> Text {
 }
 
 pub fn Ledger.stake(edit self, stakes: [Int]) -> Text {
+  if stakes.sum() > 100_000 { return "bad_request" }
   if stakes.sum() > @budget() { return "over_budget" }
   @trials.push(Trial { stakes })
   ""
 }
 
 pub fn Ledger.restake(edit self, which: Int, stakes: [Int]) -> Text {
+  if stakes.sum() > 100_000 { return "bad_request" }
   if @trials[which].is_canceled { return "canceled" }
   if not @trials[which].seen.is_empty() { return "stake_locked" }
   if stakes.sum() > @budget() + @trials[which].stakes.sum() { return "over_budget" }

@@ -8,7 +8,7 @@ import server/saved_state { Tx }
 import server/store
 import ./estimate_routes { Question }
 import ./evidence { Counts }
-import ./experiment { Experiment, Plan }
+import ./experiment { Experiment, Proposal }
 import ./experiment_routes { ExperimentView, NewExperiment }
 import ./look_routes { LookNumber }
 import ./member_routes
@@ -242,14 +242,14 @@ pub fn kept_from_restake(
   tx: Tx,
   team: Str,
   id: Str,
-  plan: Plan,
+  looks: Proposal,
 ) -> ProofOnly<Bool> {
   claim result
 
   secret.survives_write(
     state,
     tx,
-    (edit now) => experiment_routes.change_stake(edit now, tx, team, id, plan),
+    (edit now) => experiment_routes.change_stake(edit now, tx, team, id, looks),
   )
 }
 

@@ -8,7 +8,7 @@ import server/saved_state { Tx }
 import ./budget { Millionths }
 import ./estimate_routes { Estimate, Question }
 import ./evidence { Counts }
-import ./experiment { Plan }
+import ./experiment { plan_of, Proposal }
 import ./experiment_routes { ExperimentView, NewExperiment }
 import ./look_routes { LookNumber, VerdictView }
 import ./state { analyst_role, Role, State }
@@ -53,7 +53,7 @@ pub fn staking(
   claim if succeeds {
     state.experiment(team, id) is some(saved)
       and saved.name == new.name
-      and saved.plan == new.looks
+      and saved.plan == plan_of(new.looks)
       and saved.status() == :planned
       and result == experiment_routes.view(id, saved)
   }
@@ -61,8 +61,8 @@ pub fn staking(
   experiment_routes.add_stake(edit state, tx, team, id, new)
 }
 
-pub fn restaking(edit state: State, tx: Tx, team: Str, id: Str, plan: Plan) -> ExperimentView {
-  spec stake = plan.sum(look => look.stake)
+pub fn restaking(edit state: State, tx: Tx, team: Str, id: Str, looks: Proposal) -> ExperimentView {
+  spec stake = looks.sum(look => look.stake)
   claim if (old state).experiment(team, id) is some(was) and was.status() == :planned {
     succeeds == may_stake(old state, tx, team, stake - was.stake)
       and if succeeds {
@@ -74,11 +74,11 @@ pub fn restaking(edit state: State, tx: Tx, team: Str, id: Str, plan: Plan) -> E
 
   claim if succeeds {
     state.experiment(team, id) is some(saved)
-      and saved.plan == plan
+      and saved.plan == plan_of(looks)
       and result == experiment_routes.view(id, saved)
   }
 
-  experiment_routes.change_stake(edit state, tx, team, id, plan)
+  experiment_routes.change_stake(edit state, tx, team, id, looks)
 }
 
 pub fn canceling(edit state: State, tx: Tx, team: Str, id: Str) -> ExperimentView {

@@ -3,7 +3,7 @@ import server/private_rows { Private }
 import server/saved_state { Tx }
 import server/store
 import ./budget { Budget }
-import ./experiment { Experiment, Name, RewardPercent }
+import ./experiment { Experiment, max_stake, Name, RewardPercent }
 
 // The account role of analysts, who oversee every team. Everyone else has role 0.
 pub const analyst_role = 1
@@ -112,6 +112,12 @@ fn keeps_stake(was: Private<Experiment>?, now: Private<Experiment>?) -> Bool {
     and later.reward_percent == earlier.reward_percent
 }
 
+// A plan that was bought before there was a ceiling may stay as it is.
+fn is_within_ceiling(was: Private<Experiment>?, now: Private<Experiment>?) -> Bool {
+  later = open(now else return true)
+  later.stake <= max_stake or (was is some(earlier) and open(earlier).plan == later.plan)
+}
+
 fn keeps_results(was: Private<Experiment>?, now: Private<Experiment>?) -> Bool {
   (earlier, later) = (open(was else return false), open(now else return false))
   later.outcomes.first_items(earlier.outcomes.size) == earlier.outcomes
@@ -146,6 +152,11 @@ pub State is saved_state.Stored {
 
     kept_by_manager = tx.keeps_rule("only a team's manager sets a stake", by_manager)
     proved require kept_by_manager
+
+    capped =
+      experiments.all_changes(before.experiments, (_, was, now) => is_within_ceiling(was, now))
+    kept_capped = tx.keeps_rule("a new stake is at most 10%", capped)
+    proved require kept_capped
 
     by_pipeline = experiments.all_changes(before.experiments, ((team, _), was, now) => {
       before.roles.get((team, tx.user_id)) == some(:pipeline)

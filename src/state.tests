@@ -40,14 +40,14 @@ fn staked(stake: Int, reward_percent: Int = 50) -> Experiment {
 }
 
 // Saves the experiment, and sets what its team has spent.
-fn State.set_experiment(edit self, saved: Experiment, spent: Int) {
+fn State.set_experiment(edit self, saved: Experiment, spent: Int, granted: Int = 1_000) {
   @experiments.put(("red", "test"), Private("red", saved))
-  @set_budget(1_000, spent)
+  @set_budget(granted, spent)
 }
 
-fn red_team() -> State {
+fn red_team(granted: Int = 1_000) -> State {
   var state = State {}
-  state.set_budget(1_000)
+  state.set_budget(granted)
   state.roles.put(("red", "manager"), :manager)
   state.roles.put(("red", "pipeline"), :pipeline)
   state.roles.put(("blue", "rival"), :manager)
@@ -141,6 +141,29 @@ test "a canceled experiment can't be revived, and nothing can be deleted" {
   rule = "teams and experiments are never deleted"
   expect broken_rule(before, "manager", state => state.experiments.remove(("red", "test"))) == rule
   expect broken_rule(before, "analyst", state => state.teams.remove("red")) == rule
+}
+
+// Returns the rule that `user` breaks by saving this experiment, in a team that can afford any.
+fn broken_by_saving(was: Experiment?, user: Str, now: Experiment) -> Text {
+  granted = 2_000_000
+  var before = red_team(granted)
+  if was is some(earlier) { before.set_experiment(earlier, earlier.cost(), granted) }
+  broken_rule(before, user, state => state.set_experiment(now, now.cost(), granted))
+}
+
+test "a new stake is at most 10%, whatever was staked before" {
+  was = each(none, some(staked(100)), some(staked(500_000)))
+  expect broken_by_saving(was, "manager", staked(100_000)) == ""
+  expect broken_by_saving(was, "manager", staked(100_001)) == "a new stake is at most 10%"
+}
+
+test "a larger stake from before the ceiling can be tested or canceled, but not planned anew" {
+  bought = staked(500_000)
+  expect broken_by_saving(bought, "pipeline", reported(500_000, 9)) == ""
+  expect broken_by_saving(bought, "manager", canceled(500_000)) == ""
+
+  later = Experiment("Test", [experiment.PlannedLook { visitors: 20, stake: 500_000 }], 50)
+  expect broken_by_saving(bought, "manager", later) == "a new stake is at most 10%"
 }
 
 test "a team has at most 100,000 experiments" {

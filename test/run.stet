@@ -51,10 +51,10 @@ fn appoint(analyst: web.Client, team: Str, role: Str) -> web.Client {
   client
 }
 
-// A hundred looks, the last of them at a billion visitors, which stake a million in all.
+// A hundred looks, the last of them at a billion visitors, which stake 100,000 in all.
 fn largest_experiment() -> Text {
   looks = List.filled_by(100, i => {
-    json.object().put("visitors", billion - 99 + i).put("stake", 10_000).finish()
+    json.object().put("visitors", billion - 99 + i).put("stake", 1_000).finish()
   })
 
   "\{\"name\":\"{"é".repeat(200)}\",\"looks\":[{looks.join(",")}]}"
@@ -84,7 +84,7 @@ fn main() {
   _ = exec.stop(server, :kill, 0s)
   server = start()
   last = manager.get_json<Verdict>("/teams/{team}/experiments/{id}/looks/100")
-  if last != Verdict { verdict: "win", p_value: 0, reward: 500_000, budget: 999_999_500_000 } {
+  if last != Verdict { verdict: "win", p_value: 0, reward: 50_000, budget: 999_999_950_000 } {
     panic("the win is wrong or lost")
   }
 
