@@ -5,7 +5,7 @@ import server/verbs { Verbs }
 import ./access
 import ./budget { Budget }
 import ./evidence { Chance, Counts, million, Visitors }
-import ./experiment { Stake }
+import ./experiment { max_stake }
 import ./power
 import ./state { database, State }
 
@@ -21,7 +21,12 @@ pub data Estimate {
 
 pub Estimate is Json { writes_null = true }
 
+// The most that a manager could stake now.
+fn largest_stake(funds: Budget) -> Chance { min(funds.available(), max_stake) }
+
 fn estimate(funds: Budget, visitors: Visitors, baseline: Chance, stake: Chance) -> Estimate {
+  require stake <= max_stake
+
   claim result.visitors == visitors and result.baseline == baseline and result.stake == stake
   claim result.detectable_lift == power.detectable_lift(visitors, baseline, stake)
 
@@ -38,17 +43,19 @@ fn estimate(funds: Budget, visitors: Visitors, baseline: Chance, stake: Chance) 
 }
 
 // Another test with the traffic and the control's rate that were seen, and as much of the same
-// stake as the team can afford.
+// stake as the team can afford and the ceiling allows.
 pub fn next_test(funds: Budget, seen: Counts, stake: Chance) -> Estimate {
   claim result.visitors == min(seen.control.visitors, seen.variant.visitors)
   claim result.baseline == seen.control.purchases * 1_000_000 / seen.control.visitors
-  claim result.stake == min(stake, funds.granted - funds.spent)
+  claim result.stake == min(min(stake, 100_000), funds.granted - funds.spent)
 
   baseline = seen.control.purchases * million / seen.control.visitors
-  estimate(funds, seen.smaller_arm(), baseline, min(stake, funds.available()))
+  estimate(funds, seen.smaller_arm(), baseline, min(stake, largest_stake(funds)))
 }
 
-pub data Question is http.Query { visitors: Visitors, baseline: Chance, stake: Stake? }
+pub type NewStake = Int where 1 <= it <= max_stake
+
+pub data Question is http.Query { visitors: Visitors, baseline: Chance, stake: NewStake? }
 
 fn show(caller: SignedIn<Text>, request: Request, team: Str, question: Question) -> Estimate {
   database.read(request, state => answer(state, caller, team, question))
@@ -56,6 +63,6 @@ fn show(caller: SignedIn<Text>, request: Request, team: Str, question: Question)
 
 pub fn answer(state: State, caller: SignedIn<Text>, team: Str, question: Question) -> Estimate {
   funds = access.team(state, access.viewer_for(state, caller, team)).budget
-  stake = question.stake else min(funds.available(), million)
+  stake = question.stake else largest_stake(funds)
   estimate(funds, question.visitors, question.baseline, stake)
 }

@@ -402,9 +402,25 @@ test "an estimate is free, and assumes the whole budget unless it's given a stak
     modest = red.manager.get("{path}&stake=25000")
     expect modest.int_at("detectable_lift") == 9_098 and modest.json_at("is_affordable") == "true"
     expect red.manager.get(path).int_at("stake") == 100_000
-    expect red.manager.get("{path}&stake=100001").json_at("is_affordable") == "false"
     expect red.manager.get("{path}&stake=0").status() == 400
     expect red.budget() == 100_000
+
+    red.grant(60_000)
+    expect red.manager.get("{path}&stake=60001").json_at("is_affordable") == "false"
+    whole = red.manager.get(path)
+    expect whole.int_at("stake") == 60_000 and whole.int_at("detectable_lift") == 7_752
+  })
+}
+
+test "an estimate never assumes a stake over the ceiling" {
+  with_server(() => {
+    red = new_crew("red")
+    red.grant(2_000_000)
+    path = "{red.path}/estimate?visitors=10000&baseline=50000"
+    largest = red.manager.get(path)
+    expect largest.int_at("stake") == 100_000 and largest.int_at("detectable_lift") == 6_853
+    expect red.manager.get("{path}&stake=100000").body == largest.body
+    expect red.manager.get("{path}&stake=100001").status() == 400
   })
 }
 

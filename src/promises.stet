@@ -180,7 +180,8 @@ pub fn estimating(state: State, caller: SignedIn<Text>, team: Str, question: Que
   claim if succeeds {
     result.visitors == question.visitors
       and result.baseline == question.baseline
-      and result.stake == (question.stake else min(budget_of(state, team), 1_000_000))
+      and result.stake == (question.stake else min(budget_of(state, team), 100_000))
+      and result.stake <= 100_000
       and result.is_affordable == (1 <= result.stake <= budget_of(state, team))
   }
 
