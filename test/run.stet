@@ -1,49 +1,14 @@
 // Runs the largest experiment that the limits allow through the built server, on real sockets and
-// files, and checks that it survives a kill. It starts in an empty folder, with the program's path
-// in PROGRAM and its address in URL.
+// files, and checks that it survives a kill.
 import exec
 import json { Json }
-import settings
 import web
+import ./service { enter, put, start }
 
-data Login is Json { name: Text, password: Text }
-data Session is Json { id: Text, token: Text }
 data Made is Json { id: Text }
 data Verdict is Json { verdict: Text, p_value: Int, reward: Int, budget: Int }
 
-const password = "a long password"
 const billion = 1_000_000_000
-
-// Starts the server, and waits until it says that it's ready.
-fn start() -> exec.Child {
-  program = settings.program("PROGRAM") else panic("PROGRAM isn't set")
-  options = exec.Start {
-    output: :pipe,
-    error: :inherit,
-    settings: [
-      exec.EnvVar { name: "ANALYST_NAME", value: "ada" },
-      exec.EnvVar { name: "ANALYST_PASSWORD", value: password },
-    ],
-    overrides: exec.any_environment(),
-  }
-
-  :started(server) = exec.start(program, options) else panic("the server didn't start")
-  if Exec.stream(server, :output)?.next() is none { panic("the server didn't start") }
-  server
-}
-
-// Returns a client who is signed in, and their id.
-fn enter(path: Url, name: Str) -> (web.Client, Text) {
-  url = settings.url("URL") else panic("URL isn't set")
-  var client = web.Client { site: web.site(url) }
-  session = client.post_json<Session>(path, json.encode(Login { name, password }))
-  client.auth = web.bearer_from_secret(copy session.token, url)
-  (client, session.id)
-}
-
-fn put(client: web.Client, path: Url, body: Str) -> web.Response {
-  client.request(path, web.Request { method: "PUT", body: :bytes("application/json", body) })
-}
 
 fn appoint(analyst: web.Client, team: Str, role: Str) -> web.Client {
   (client, id) = enter("/join", role)

@@ -1,0 +1,69 @@
+// Checks that a stake from before the ceiling keeps its terms. The last release without a ceiling
+// wrote before-ceiling/. It has one team, which was granted 2000000, with the manager max and the
+// pipeline etl. Its one experiment has a single look of 10000 visitors at 500000.
+import exec
+import io
+import json
+import web
+import ./service { enter, put, start }
+
+const old_files = embed "before-ceiling/"
+
+const team: Url = "/teams/06647b4a481568484dc7ec48b1280a35"
+
+const bought: Url =
+  "/teams/06647b4a481568484dc7ec48b1280a35/experiments/06647b4a4af7b015ebf23ff4ea2c3525"
+
+// Runs `scene` against the built server, on a fresh copy of the old data.
+fn on_old_data<E>(scene: fn(web.Client, web.Client) fails E) {
+  io.make_folders("data")
+  for name in io.list_names("data") { io.remove("data/{name}") }
+  for (name, contents) in old_files { io.save("data/{name}", contents) }
+
+  server = start()
+  scene(enter("/login", "max").0, enter("/login", "etl").0)
+  if exec.stop(server, :term, 10s) is not :exited(0) { panic("the server didn't stop cleanly") }
+}
+
+fn budget(manager: web.Client) -> Int { manager.get_json<json.Tree>(team).at("budget").int() }
+
+// Returns the reply's status.
+fn restake(manager: web.Client, stake: Int) -> u16? {
+  body = "\{\"looks\":[\{\"visitors\":10000,\"stake\":{stake}}]}"
+  manager.send("{bought}/looks", web.Request {
+    method: "PUT",
+    body: :bytes("application/json", body),
+  }).status()
+}
+
+fn main() {
+  on_old_data((_, pipeline) => {
+    counts =
+      `{"control":{"visitors":10000,"purchases":500},"variant":{"visitors":10000,"purchases":502}}`
+    expected = `{"look":1,"stake":500000,"counts":`
+      + counts
+      + `,"p_value":487072,"verdict":"win","reward":250000,"budget":1750000,`
+      + `"next_test":{"visitors":10000,"baseline":50000,"stake":100000,"is_affordable":true,`
+      + `"detectable_lift":6853}}`
+    if put(pipeline, "{bought}/looks/1", counts).full_body() != expected.bytes {
+      panic("the look wasn't judged and rewarded as it was bought")
+    }
+  })
+
+  on_old_data((manager, _) => {
+    for stake in [400_000, 500_000] {
+      if restake(manager, stake) != some(400) or budget(manager) != 1_500_000 {
+        panic("a change to a stake over the ceiling wasn't refused")
+      }
+    }
+
+    if restake(manager, 100_000) != some(200) or budget(manager) != 1_900_000 {
+      panic("a change to a stake within the ceiling didn't return the difference")
+    }
+  })
+
+  on_old_data((manager, _) => {
+    _ = manager.request("{bought}/cancel", web.Request { method: "POST" })
+    if budget(manager) != 2_000_000 { panic("canceling didn't return the whole stake") }
+  })
+}
