@@ -1,4 +1,5 @@
-// Signing up, and logging in and out. A new account has no access to any team.
+// Signing up, logging in and out, and changing a password. A new account has no access to any team.
+import server/account
 import server/http { Anyone, NoLimit, Request, Response, SignedIn }
 import server/members
 import server/verbs { Verbs }
@@ -11,6 +12,7 @@ pub fn add_routes(edit router: http.Router<Text>) {
   router.with(members.slow, group => {
     group.write("POST /join", join)
     group.write("POST /login", log_in)
+    group.write("PUT /password", change_password)
   })
 }
 
@@ -25,4 +27,18 @@ fn log_in(_: Anyone<NoLimit>, request: Request) -> Response {
 
 fn log_out(caller: SignedIn<Text>, request: Request) -> Response {
   members.log_out(request, caller, database)
+}
+
+// This ends all of the caller's sessions, and the reply has the token of a new one.
+fn change_password(caller: SignedIn<Text>, request: Request) -> Response {
+  old_password = account.password_in(request, "old_password")
+  new_password = account.password_in(request, "new_password")
+  members.new_password(
+    request,
+    caller,
+    old_password,
+    new_password,
+    database,
+    (_, member) => member.to_response(),
+  )
 }

@@ -4,7 +4,9 @@ import random
 import tasks
 import server/access_test { Customer }
 import server/request_search
-import server/scenarios { Reply, TestClient, anonymous, as_user, kill, start }
+import server/scenarios {
+  Reply, TestClient, anonymous, as_user, count_writes_containing, kill, power_loss, start,
+}
 import server/two_worlds
 import ./helpers { counts }
 import ./model { Ledger, Showing }
@@ -438,6 +440,142 @@ test "a verdict says what another test could detect with what's left" {
   })
 }
 
+fn log_in(name: Str, password: Str) -> Reply {
+  anonymous().post("/login", json.object().put("name", name).put("password", password).finish())
+}
+
+fn change_password(client: TestClient, from: Str, to: Str) -> Reply {
+  client.put("/password", json.object().put("old_password", from).put("new_password", to).finish())
+}
+
+// This is 200 for anyone who's signed in.
+fn token_status(client: TestClient) -> Int { client.get("/teams").status() }
+
+test "a new password ends the old one and every earlier token, and keeps the account's roles" {
+  with_server(() => {
+    red = new_crew("red")
+    (first, _) = appoint(red.analyst, red.path, "etl", "pipeline")
+    login = enter("/login", "etl")
+    second = as_user("etl").with_login(login)
+    changed = change_password(first, "etl password", "a fresh secret")
+    expect changed.status() == 200
+    expect changed.body == login.body.replace(login.text_at("token"), changed.text_at("token"))
+
+    renewed = Crew { ..red, pipeline: as_user("etl").with_login(changed) }
+    for _ in 0..2 {
+      expect token_status(first) == 401 and token_status(second) == 401
+      expect log_in("etl", "etl password").status() == 401
+      expect log_in("etl", "a fresh secret").status() == 200
+      expect renewed.report(red.stake([5_000]), 1, 5).status() == 200
+      power_loss()
+      start([])
+    }
+
+    expect count_writes_containing("a fresh secret") == 0
+  })
+}
+
+test "a change of password that's refused changes nothing" {
+  with_server(() => {
+    sam = as_user("sam").with_login(enter("/join", "sam"))
+    (from, to, status) = each(
+      ("a wrong guess", "a fresh secret", 403),
+      ("sam password", "short", 400),
+      ("sam password", "password123", 400),
+    )
+
+    expect change_password(sam, from, to).status() == status
+    expect sam.put("/password", `{"new_password":"a fresh secret"}`).status() == 400
+    expect change_password(anonymous(), "sam password", "a fresh secret").status() == 401
+    expect token_status(sam) == 200 and log_in("sam", "sam password").status() == 200
+    expect log_in("sam", to).status() == 401
+  })
+}
+
+test "ANALYST_PASSWORD doesn't bring back an analyst's old password" {
+  with_server(() => {
+    ada = as_user("ada")
+      .with_login(change_password(log_in_analyst(), "ada password", "a fresh secret"))
+    start([])
+    expect log_in("ada", "ada password").status() == 401
+    expect ada.post("/teams", `{"name":"Checkout","granted":1}`).status() == 201
+  })
+}
+
+test "going back to an earlier password revives none of its tokens" {
+  with_server(() => {
+    first = as_user("sam").with_login(enter("/join", "sam"))
+    second = as_user("sam").with_login(change_password(first, "sam password", "a fresh secret"))
+    third = as_user("sam").with_login(change_password(second, "a fresh secret", "sam password"))
+    fourth = as_user("sam").with_login(change_password(third, "sam password", "sam password"))
+    expect [first, second, third, fourth].map(client => token_status(client))
+      == [401, 401, 401, 200]
+  })
+}
+
+test "a request that's repeated under its key gets no token from an old password" {
+  with_server(() => {
+    body = "name=sam&password=sam+password"
+    (joining, logging_in) = (
+      anonymous().with_header("idempotency-key", "join"),
+      anonymous().with_header("idempotency-key", "log in"),
+    )
+    expect joining.post("/join", body, :form).contains("token")
+    sam = as_user("sam")
+      .with_login(logging_in.post("/login", body, :form))
+      .with_header("idempotency-key", "change")
+    expect change_password(sam, "sam password", "a fresh secret").status() == 200
+
+    expect joining.post("/join", body, :form).status() == 409
+    expect logging_in.post("/login", body, :form).status() == 401
+    expect change_password(sam, "sam password", "a fresh secret").status() == 401
+  })
+}
+
+test "a login that races a change of password is left with no token that works" {
+  with_server(() => {
+    sam = as_user("sam").with_login(enter("/join", "sam"))
+    replies = simulate(only: [], () => tasks.map_index(2, i => {
+      if i == 0 {
+        change_password(sam, "sam password", "a fresh secret")
+      } else {
+        enter("/login", "sam")
+      }
+    }))
+
+    expect token_status(as_user("sam").with_login(replies[0])) == 200
+    expect replies[1].status() == 401
+      or token_status(as_user("thief").with_login(replies[1])) == 401
+  })
+}
+
+test "of two changes of password at the same time, only one counts" {
+  with_server(() => {
+    clients = ["/join", "/login"].map(path => as_user("sam").with_login(enter(path, "sam")))
+    replies = simulate(only: [], () => tasks.map_index(2, i => {
+      change_password(clients[i], "sam password", "fresh secret {i}")
+    }))
+
+    expect replies.count(reply => reply.status() == 200) == 1
+    for i, reply in replies {
+      expect (log_in("sam", "fresh secret {i}").status() == 200) == (reply.status() == 200)
+      expect token_status(clients[i]) == 401
+    }
+  })
+}
+
+test "whatever fails, a password and its tokens end together or not at all" {
+  with_server(() => {
+    sam = as_user("sam").with_login(enter("/join", "sam"))
+    changed = simulate(() => change_password(sam, "sam password", "a fresh secret"))
+    start([])
+    statuses =
+      (token_status(sam), enter("/login", "sam").status(), log_in("sam", "a fresh secret").status())
+    expect statuses == (401, 401, 200)
+      or (statuses == (200, 200, 401) and changed.end is not :status(200))
+  })
+}
+
 // A team on the server, the paths of its experiments, and what the model says of it.
 data Modeled { crew: Crew, ledger: Ledger, paths: List<Text> = [] }
 
@@ -551,7 +689,9 @@ test "a long run against the model meets each of its refusals" {
 // The next two tests find each route by themselves. If one can't make a request work, send that
 // route one here.
 fn set_up_customer(name: Str) -> Customer {
-  crew = new_crew(name)
+  var crew = new_crew(name)
+  password = "{name}-pipeline password"
+  crew.pipeline = crew.pipeline.with_login(change_password(crew.pipeline, password, password))
   (spare, membership) = appoint(crew.analyst, crew.path, "{name}-spare", "manager")
   _ = crew.cancel(crew.stake([5_000]))
   _ = crew.restake(crew.stake([5_000]), [10_000, 30_000])
@@ -591,7 +731,8 @@ test "no sequence of requests breaks a rule" (seed: request_search.Seed) {
 test "no route tells an outsider that we've staked" {
   set_time_limit(10m)
   two_worlds.run(with_server, worlds => {
-    (red, sam) = (new_crew("red"), as_user("sam").with_login(enter("/join", "sam")))
+    (red, joined) = (new_crew("red"), as_user("sam").with_login(enter("/join", "sam")))
+    sam = joined.with_login(change_password(joined, "sam password", "sam password"))
     _ = worlds.secretly(owner: red.manager, outsiders: [sam], () => red.try_stake([1_000]))
   })
 }
