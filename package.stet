@@ -10,5 +10,10 @@ limits src/main.stet
   nobody may use saved_state.Tx.skip_proof
   // The rules take a change's user and role on trust. These would let a route make its caller an
   // analyst, or act as someone else.
-  nobody may use members.allowed_by_app, saved_state.Tx.act_for, other opt-outs
+  nobody may use members.set_role, saved_state.Tx.act_for, other opt-outs
+  // These would let a route remove an analyst, free their name or bring them back.
+  nobody may use members.remove_account, members.delete_account, members.enable
+  // Analysts come and go only at the start. A claim in main keeps its requests from these too.
+  only src/analysts may use members.allowed_by_app, members.disable
+  only src/main may use src/analysts.stet
   only src/main may use members.add_admin_from_env, members.add_admin_from_env_with

@@ -3,6 +3,7 @@
 // enforces that on every change.
 
 import cores
+import net
 import settings
 import system
 import server/auth
@@ -14,6 +15,7 @@ import server/saved_state
 import server/store
 import ./access
 import ./accounts
+import ./analysts
 import ./estimate_routes
 import ./experiment_routes
 import ./look_routes
@@ -60,26 +62,36 @@ fn sign_in(request: http.SignInRequest) -> auth.SignIn<Text> {
   members.identify_caller(request, database.members())
 }
 
+fn serve(host: net.Host, port: net.Port, http_config: http.Config) {
+  // No request adds or removes an analyst, not even through a handler in this file.
+  claim never uses members.allowed_by_app
+  claim never uses members.add_admin_from_env
+  claim never uses members.add_admin_from_env_with
+
+  http.serve(
+    host,
+    port,
+    http_config,
+    sign_in,
+    http.coded_errors,
+    add_routes,
+    store: database.upkeep(),
+  )
+}
+
 fn main() {
   system.private_file_modes()  // so that this machine's other users can't read what it saves
   host = settings.host("HOST") else "127.0.0.1"
   port = settings.port("PORT") else 8080
+  leaver = settings.text("REMOVE_ANALYST")
   http_config = http.Config { max_body: 65_536, staff_role: analyst_role }
 
   // Check the settings first, since opening the data may upgrade it, and that can't be undone.
   http_config.validate(host)
   with saved_state.Store = database.open() {
+    // This comes first, so that a start that fails on a typo adds nobody either.
+    if leaver is some(name) { analysts.remove(name) }
     members.add_admin_from_env("ANALYST_NAME", "ANALYST_PASSWORD", database, role: analyst_role)
-    cores.each(config.core_count(port), _ => {
-      http.serve(
-        host,
-        port,
-        http_config,
-        sign_in,
-        http.coded_errors,
-        add_routes,
-        store: database.upkeep(),
-      )
-    })
+    cores.each(config.core_count(port), _ => serve(host, port, http_config))
   }
 }

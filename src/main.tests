@@ -5,7 +5,8 @@ import tasks
 import server/access_test { Customer }
 import server/request_search
 import server/scenarios {
-  Reply, TestClient, anonymous, as_user, count_writes_containing, kill, power_loss, start,
+  Reply, TestClient, anonymous, as_user, count_writes_containing, kill, power_loss, run_command,
+  send_sigterm, start,
 }
 import server/two_worlds
 import ./helpers { counts }
@@ -573,6 +574,90 @@ test "whatever fails, a password and its tokens end together or not at all" {
       (token_status(sam), enter("/login", "sam").status(), log_in("sam", "a fresh secret").status())
     expect statuses == (401, 401, 200)
       or (statuses == (200, 200, 401) and changed.end is not :status(200))
+  })
+}
+
+const adding_bea: List<Text> = ["ANALYST_NAME=bea", "ANALYST_PASSWORD=bea password"]
+
+fn is_shut_out(client: TestClient, name: Str) -> Bool {
+  token_status(client) == 401 and enter("/login", name).status() == 403
+}
+
+test "one start can replace an analyst, whose teams, grants and roles stay" {
+  with_server(() => {
+    red = new_crew("red")
+    paths = [red.path, "{red.path}/members"]
+    before = paths.map(path => red.analyst.get(path).body)
+
+    start(adding_bea + ["REMOVE_ANALYST=ada"])
+    expect is_shut_out(red.analyst, "ada") and enter("/join", "ada").status() == 409
+    expect change_password(red.analyst, "ada password", "a fresh secret").status() == 401
+
+    bea = as_user("bea").with_login(enter("/login", "bea"))
+    expect paths.map(path => bea.get(path).body) == before
+    Crew { ..red, analyst: bea }.grant(150_000)
+    expect red.budget() == 150_000
+  })
+}
+
+test "the last analyst may be removed, and no later start brings them back" {
+  with_server(() => {
+    red = new_crew("red")
+    starts: List<List<Text>> = [
+      ["REMOVE_ANALYST=ada"],
+      ["REMOVE_ANALYST=ada"],
+      ["REMOVE_ANALYST=", "ANALYST_NAME=ada"],
+      ["ANALYST_NAME=ADA"],
+      ["ANALYST_NAME=ada", "ANALYST_PASSWORD=a fresh secret"],
+    ]
+
+    for variables in starts {
+      power_loss()
+      start(variables)
+      expect is_shut_out(red.analyst, "ada") and log_in("ada", "a fresh secret").status() == 401
+      expect red.budget() == 100_000
+    }
+  })
+}
+
+test "a removed analyst loses a role of their own too, and is still listed in it" {
+  with_server(() => {
+    red = new_crew("red")
+    membership = "{red.path}/members/{enter("/login", "ada").text_at("id")}"
+    expect red.analyst.put(membership, `{"role":"manager"}`).status() == 200
+
+    start(["REMOVE_ANALYST=ada"])
+    expect Crew { ..red, manager: red.analyst }.try_stake([5_000]).status() == 401
+    expect red.manager.get("{red.path}/members").int_at("items.size") == 3
+  })
+}
+
+test "a start fails, and changes nothing, if the name to remove isn't an analyst's" {
+  with_server(() => {
+    red = new_crew("red")
+    (manager, _) = appoint(red.analyst, red.path, "max", "manager")
+    send_sigterm()
+    for name in ["max", "nobody", "bea"] {
+      ended = run_command("ANALYST_NAME=bea REMOVE_ANALYST={name}")
+      expect ended.exit_code == 2 and ended.stderr.contains("REMOVE_ANALYST: no analyst is named")
+    }
+
+    start([])
+    expect token_status(manager) == 200 and token_status(red.analyst) == 200
+    expect enter("/join", "bea").status() == 200
+  })
+}
+
+test "whatever fails, a server that was told to remove an analyst never serves them" {
+  with_server(() => {
+    ada = log_in_analyst()
+    reply = simulate(() => {
+      start(["REMOVE_ANALYST=ada"])
+      ada.get("/teams")
+    })
+
+    expect reply.end is not :status(200)
+    expect is_shut_out(ada, "ada")
   })
 }
 
