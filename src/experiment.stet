@@ -40,6 +40,7 @@ pub type Proposal = List<ProposedLook>
 
 pub fn plan_of(proposal: Proposal) -> Plan {
   claim never panics
+  claim terminates
   claim result.size == proposal.size
   claim every i, look in result {
     look.visitors == proposal[i].visitors and look.stake == proposal[i].stake

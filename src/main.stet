@@ -28,6 +28,9 @@ import ./team_routes
 // A team's rows can be read only for an analyst or for one of its members.
 claim never uses private_rows.read_as except [access.admit, state.State.rules]
 
+// Every request goes through `serve`, so its claims cover them all.
+claim never uses http.serve except [serve]
+
 // Every list is a page of one team's rows, or of the caller's own teams.
 claim never uses store.Iter.page except [access.Viewer.page, access.visible_teams]
 
