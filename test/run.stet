@@ -1,9 +1,9 @@
-// Runs the largest experiment that the limits allow through the built server, on real sockets and
-// files, and checks that it survives a kill.
+// Runs the largest experiment and password that the limits allow through the built server, on real
+// sockets and files, and checks that they survive a kill.
 import exec
 import json { Json }
 import web
-import ./service { enter, put, start }
+import ./service { enter, password, put, start }
 
 data Made is Json { id: Text }
 data Verdict is Json { verdict: Text, p_value: Int, reward: Int, budget: Int }
@@ -46,8 +46,14 @@ fn main() {
   }
 
   _ = put(pipeline, "/teams/{team}/experiments/{id}/looks/100", counts(200_000))
+  longest = "a1b2c3d4".repeat(512)
+  change = json.object().put("old_password", password).put("new_password", longest).finish()
+  _ = put(pipeline, "/password", change)
   _ = exec.stop(server, :kill, 0s)
   server = start()
+  if pipeline.send("/teams", web.Request {}).status() != some(401) { panic("an old token works") }
+  _ = enter("/login", "pipeline", longest)
+
   last = manager.get_json<Verdict>("/teams/{team}/experiments/{id}/looks/100")
   if last != Verdict { verdict: "win", p_value: 0, reward: 50_000, budget: 999_999_950_000 } {
     panic("the win is wrong or lost")

@@ -8,7 +8,7 @@ import web
 data Login is Json { name: Text, password: Text }
 data Session is Json { id: Text, token: Text }
 
-const password = "a long password"
+pub const password = "a long password"
 
 // Starts the server, and waits until it says that it's ready.
 pub fn start() -> exec.Child {
@@ -29,10 +29,10 @@ pub fn start() -> exec.Child {
 }
 
 // Returns a client who is signed in, and their id.
-pub fn enter(path: Url, name: Str) -> (web.Client, Text) {
+pub fn enter(path: Url, name: Str, secret: Str = password) -> (web.Client, Text) {
   url = settings.url("URL") else panic("URL isn't set")
   var client = web.Client { site: web.site(url) }
-  session = client.post_json<Session>(path, json.encode(Login { name, password }))
+  session = client.post_json<Session>(path, json.encode(Login { name, password: secret }))
   client.auth = web.bearer_from_secret(copy session.token, url)
   (client, session.id)
 }
