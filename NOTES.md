@@ -25,7 +25,7 @@
 - An analyst may change anyone's role, and so can give one person, or themselves, first the role that stakes and then the one that reports.
 - A team at its limits takes about 300 MB of the memory that all teams share. Canceled experiments count toward the limit and cost nothing, so a manager can use it all up for good. Anyone who can reach the service may make 600 accounts an hour from each address.
 - An id shows when it was made, and how many others were made in that millisecond, by any team. Lists are oldest first.
-- A new or changed plan that stakes over 100000 in all gets 400 with `field` `looks`, whatever the budget, and the message gives the ceiling.
+- A new or changed plan that stakes over 100000 in all gets 400 with `field` `looks`, whatever the budget, and the message gives the ceiling. So does a retry, under its `idempotency-key`, of one that was accepted before the ceiling, though that stake stands.
 - An experiment that was saved with a larger stake, of up to 1000000, is judged and rewarded as it was bought. Before results it can be canceled for all of its stake, or changed to a plan within the ceiling.
 - A stake leaves the budget when it's made. Until results arrive, changing it moves the difference, and canceling returns it all. A canceled experiment stays in the list and can't be revived.
 - A grant can be lowered only as far as what the team has spent. A team's reward percentage is fixed when it's made.
