@@ -15,7 +15,6 @@ pub fn remove(name: Str) {
   database.change(rules.no_caller(), (_, tx) => {
     tx.allow_when_full()
     members.disable(edit tx, analyst.id, members.allowed_by_app(), database)
-    tx.log_after_commit("removed the analyst {analyst.id}")
   })
 }
 
