@@ -1,7 +1,7 @@
 # Notes
 
 ## Open questions about the spec
-- **May someone choose a password that they've had before?** Yes, since a new password only has to follow the rules for joining. So an old password works again if its owner picks it again, or "changes" to the same one. Earlier tokens stay dead either way.
+- **Should a design's step be the smallest of all that reach its `power`?** It's one that does, where one visitor fewer wouldn't, as the ticket says. Fisher's test gains power in a sawtooth, so a step that's smaller still can sometimes reach it too.
 
 ## Rules that must always hold
 1. My team's budget is a whole number of millionths, and never goes below zero.
@@ -14,6 +14,9 @@
 8. Nobody can make a new stake of more than 10% on one experiment, and a stake that was already bought keeps its terms.
 9. Once a password is changed, or an analyst is removed, the old password and tokens never work again, even after a restart.
 10. No request adds or removes an analyst. Only whoever starts the service does.
+11. A stopped experiment never takes another look, and stopping never moves the budget or changes a result.
+12. A suggested plan that I can afford can be staked just as it is, and costs exactly its `stake`.
+13. Asking for a design or a forecast changes nothing, and tells an outsider nothing.
 
 ## Other rules
 - A discovery earns back a share of its experiment's whole stake, rounded down: half, unless the analyst picks 1% to 99% when making the team. A false alarm is rewarded like any win, and even a lucky team needs a new grant in the end.
@@ -29,14 +32,19 @@
 - An experiment that was saved with a larger stake, of up to 1000000, is judged and rewarded as it was bought. Before results it can be canceled for all of its stake, or changed to a plan within the ceiling.
 - A stake leaves the budget when it's made. Until results arrive, changing it moves the difference, and canceling returns it all. A canceled experiment stays in the list and can't be revived.
 - A grant can be lowered only as far as what the team has spent. A team's reward percentage is fixed when it's made.
-- Looks are reported in order, each once both arms have its planned visitors. A win ends the experiment, and one that's abandoned stays `running`.
+- Looks are reported in order, each once both arms have its planned visitors. A win ends the experiment, and one that's abandoned stays `running` until a manager stops it.
+- Only a `running` experiment can be stopped, and stopping it again is harmless. Any new look in its plan then gets `stopped`, even one that's too early or out of order. Its last verdict stays `not_yet`, and its whole stake stays spent and locked.
+- A forecast is only for a `planned` or `running` experiment. It starts from the last reported counts, and at each look an arm that's short grows to just the planned visitors. A look that needs no new visitors is judged as its report would be, and one that even the best result couldn't win has a chance of 0.
+- A forecast's chances are each within 20000 of the real test's, if by every look each arm expects 100 buyers and 100 non-buyers more than were last reported. They add up to exactly its `chance`, and `expected_visitors` is worked out from them as they're shown.
+- A design gives each look a stake of 1, and shares the rest by the squares of the looks' numbers, rounded down, with what's left going to the last. Look n comes at n steps of visitors. There's no plan if the stake is less than the number of looks, or if the largest step that fits in a billion visitors falls short of `power`.
+- A design's `stake` and `is_affordable` are as in an estimate, even when there's no plan. So with an empty budget and no `stake`, they're 0 and false.
 - Counts are running totals and can't fall. `purchases` counts visitors who bought, so it's at most `visitors`.
 - A reported look can't be corrected, even by an analyst, who can make up for a mistake with a larger grant.
 - A p-value is shown rounded down, so 0 means under a millionth. It's first raised by less than a billionth of itself, so that rounding never makes a win.
 - A reread look has the same counts, p-value, verdict and reward. Its `budget` and `next_test` are as of now, unless a report is repeated under its `idempotency-key`, which gets the first reply.
 - `next_test` assumes the look's smaller arm, its control's rate, and the least of the experiment's stake, the budget and 100000. `GET estimate` takes a `stake` of 1 to 100000, and with none assumes the budget or 100000, whichever is less.
 - Anyone may make an account, which sees nothing until an analyst gives it a role. A member has one role in each team. An analyst needs a role too, to stake or report. Another team's paths get 404.
-- Changing a password takes the old one, and a wrong one gets 403. It ends every session of that account, begins a new one, and leaves the account's roles. A forgotten password can't be reset, and `ANALYST_PASSWORD` doesn't reset an analyst's.
+- Changing a password takes the old one, and a wrong one gets 403. It ends every session of that account, begins a new one, and leaves the account's roles. The new one may be one that they've had before, and earlier tokens stay dead even so. A forgotten password can't be reset, and `ANALYST_PASSWORD` doesn't reset an analyst's.
 - A removed analyst's tokens get 401, and they can't log in. Their name stays taken, even for `ANALYST_NAME`, and the teams, grants and roles that they set stay. The last analyst may be removed.
 - `REMOVE_ANALYST` has to name someone who was an analyst before that start, present or removed. Otherwise the service says so and exits with a failure, having added and removed nobody. An empty value counts as not set.
 - An `idempotency-key` lasts a day, and a retry after that is a new request. Once someone is dismissed from any team, a retry of any of their earlier writes gets 409 `already_done`.
