@@ -57,11 +57,13 @@ pub data Outcome { counts: Counts, p_value: Chance, is_win: Bool }
 // `not_yet` is for a look that didn't win but has more after it.
 pub type Verdict = win | not_yet | no_win
 
-pub type Status = planned | running | won | inconclusive | canceled
+pub type Status = planned | running | won | inconclusive | canceled | stopped
 
 // Why an experiment can't be changed as asked. A case's name is the error code that a client gets.
 pub table Refusal  | reason: error.Sentence {
   canceled         | "The experiment was canceled."
+  stopped          | "The experiment was stopped, so it takes no more looks."
+  not_running      | "Only an experiment that's running can be stopped."
   stake_locked     | "Results have arrived, so the stake can't be changed."
   already_won      | "The experiment was won at an earlier look."
   already_reported | "That look was reported with other counts."
@@ -78,6 +80,7 @@ pub type Experiment {
   pub readonly reward: Chance = 0,
   pub readonly outcomes: List<Outcome> = [],  // One for each look that's been taken, in order.
   pub readonly is_canceled: Bool = false,
+  pub readonly is_stopped: Bool = false,
 }
   claim @stake == @plan.sum(look => look.stake)
   claim @reward
@@ -85,6 +88,9 @@ pub type Experiment {
   claim @reward < @stake
   claim @outcomes.size <= @plan.size
   claim if @is_canceled { @outcomes.is_empty() }
+  claim if @is_stopped {
+    0 < @outcomes.size < @plan.size and @outcomes.all(outcome => not outcome.is_win)
+  }
   // A look is won just when its p-value is below its own stake and the variant leads.
   claim every i, outcome in @outcomes {
     outcome.is_win == (outcome.p_value < @plan[i].stake and outcome.counts.variant_leads())
@@ -131,11 +137,13 @@ pub fn Experiment.status(self) -> Status {
     :canceled => @is_canceled
     :planned => not @is_canceled and @outcomes.is_empty()
     :won => has_win
-    :running => not has_win and 0 < @outcomes.size < @plan.size
+    :running => not @is_stopped and not has_win and 0 < @outcomes.size < @plan.size
+    :stopped => @is_stopped
     :inconclusive => not has_win and @outcomes.size == @plan.size
   }
 
   if @is_canceled { return :canceled }
+  if @is_stopped { return :stopped }
   if @is_won() { return :won }
   if @outcomes.is_empty() { return :planned }
   if @outcomes.size < @plan.size { :running } else { :inconclusive }
@@ -172,6 +180,16 @@ pub fn Experiment.cancel(edit self) {
 
   if not @outcomes.is_empty() { fail Refusal.stake_locked }
   @is_canceled = true
+}
+
+// Gives up the looks that are left. They stay paid for.
+pub fn Experiment.stop(edit self) {
+  claim succeeds == ((old self).status() is :running | :stopped)
+  claim if succeeds { @status() == :stopped } else { identical(self, old self) }
+  claim @cost() == (old self).cost() and @plan == old @plan and @outcomes == old @outcomes
+
+  if @status() is not (:running | :stopped) { fail Refusal.not_running }
+  @is_stopped = true
 }
 
 // Tests the counts against the stake of the look at index `look`. The same counts may be reported
@@ -211,6 +229,7 @@ pub spec fn Experiment.is_due(self, look: Int, counts: Counts) -> Bool {
   look == @outcomes.size
     and look < @plan.size
     and not @is_canceled
+    and not @is_stopped
     and @outcomes.all(outcome => not outcome.is_win)
     and counts.control.visitors >= @plan[look].visitors
     and counts.variant.visitors >= @plan[look].visitors
@@ -229,6 +248,7 @@ fn Experiment.refusal_of_new_look(self, look: Size, counts: Counts) -> Refusal? 
   require look < @plan.size
 
   if @is_canceled { return :canceled }
+  if @is_stopped { return :stopped }
   if @is_won() { return :already_won }
   if look > @outcomes.size { return :out_of_order }
   if counts.smaller_arm() < @plan[look].visitors { return :too_early }

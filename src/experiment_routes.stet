@@ -15,6 +15,7 @@ pub fn add_routes(edit router: http.Router<Text>) {
   router.read("GET /teams/:team/experiments/:id", show)
   router.write("PUT /teams/:team/experiments/:id/looks", restake)
   router.write("POST /teams/:team/experiments/:id/cancel", cancel)
+  router.write("POST /teams/:team/experiments/:id/stop", stop)
 }
 
 pub data LookView { look: Int, visitors: Int, stake: Int, verdict: Verdict? }
@@ -146,6 +147,21 @@ pub fn return_stake(edit state: State, tx: Tx, team: Str, id: Str) -> Experiment
   manager.must_be(:manager)
   var changed = access.experiment(state, manager, id)
   changed.cancel() catch refusal { fail refusal.to_error() }
+  books.update(edit state, manager, id, changed)
+  view(id, changed)
+}
+
+fn stop(caller: SignedIn<Text>, request: Request, team: Str, id: Str) -> Response {
+  database.write(request, caller, (state, tx) => {
+    http.json_of(200, end_early(edit state, tx, team, id))
+  })
+}
+
+pub fn end_early(edit state: State, tx: Tx, team: Str, id: Str) -> ExperimentView {
+  manager = access.writer_for(state, tx, team)
+  manager.must_be(:manager)
+  var changed = access.experiment(state, manager, id)
+  changed.stop() catch refusal { fail refusal.to_error() }
   books.update(edit state, manager, id, changed)
   view(id, changed)
 }

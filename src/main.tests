@@ -80,6 +80,8 @@ fn Crew.restake(self, test_path: Str, stakes: [Int]) -> Reply {
 
 fn Crew.cancel(self, test_path: Str) -> Reply { @manager.post("{test_path}/cancel", "") }
 
+fn Crew.stop(self, test_path: Str) -> Reply { @manager.post("{test_path}/stop", "") }
+
 // Reports that 5% of the control's visitors bought, and `percent` of the variant's.
 fn Crew.report(self, test_path: Str, look: Int, percent: Int) -> Reply {
   seen = counts((1_000 * look, 50 * look), (1_000 * look, 10 * percent * look))
@@ -441,6 +443,99 @@ test "a verdict says what another test could detect with what's left" {
   })
 }
 
+fn is_conflict(reply: Reply, code: Str) -> Bool {
+  reply.status() == 409 and reply.text_at("error") == code
+}
+
+fn rich_crew(name: Str) -> Crew {
+  crew = new_crew(name)
+  crew.grant(2_000_000)
+  crew
+}
+
+// Stakes the looks that are given as JSON, and returns the new experiment's path.
+fn Crew.stake_looks(self, plan: Str) -> Text {
+  staked = @manager.post("{@path}/experiments", `{"name":"Green button","looks":` + plan + "}")
+  expect staked.status() == 201
+  "{@path}/experiments/{staked.text_at("id")}"
+}
+
+const three_looks = `[{"visitors":10000,"stake":5000},{"visitors":20000,"stake":15000},`
+  + `{"visitors":30000,"stake":30000}]`
+
+// `purchases` are the control's and the variant's, which each have `visitors`.
+fn Crew.report_counts(
+  self,
+  test_path: Str,
+  look: Int,
+  visitors: Int,
+  purchases: (Int, Int),
+) -> Reply {
+  seen = counts((visitors, purchases.0), (visitors, purchases.1))
+  @pipeline.put("{test_path}/looks/{look}", json.encode(seen))
+}
+
+test "a stopped experiment keeps its results and its stake, and takes no more looks" {
+  with_server(() => {
+    red = rich_crew("red")
+    path = red.stake_looks(three_looks)
+    first = red.report_counts(path, 1, 10_000, (500, 450))
+    expect first.text_at("verdict") == "not_yet" and first.int_at("p_value") == 955_025
+
+    stopped = red.stop(path)
+    expect stopped.status() == 200 and stopped.text_at("status") == "stopped"
+    for _ in 0..2 {
+      expect red.manager.get(path).body == stopped.body and red.stop(path).body == stopped.body
+      expect is_conflict(red.report_counts(path, 2, 20_000, (1_000, 1_300)), "stopped")
+      expect is_conflict(red.report_counts(path, 3, 10, (0, 0)), "stopped")
+      expect red.manager.get("{path}/looks/1").body == first.body
+      expect red.report_counts(path, 1, 10_000, (500, 450)).body == first.body
+      expect is_conflict(red.report_counts(path, 1, 10_000, (500, 900)), "already_reported")
+      expect is_conflict(red.cancel(path), "stake_locked")
+      expect is_conflict(red.restake(path, [5_000]), "stake_locked")
+      expect red.budget() == 1_950_000
+      power_loss()
+      start([])
+    }
+  })
+}
+
+test "only a running experiment can be stopped, and only by its team's manager" {
+  with_server(() => {
+    (red, blue) = (rich_crew("red"), rich_crew("blue"))
+    [planned, won, inconclusive, canceled, running] = [2, 2, 1, 2, 2].map(looks => {
+      red.stake(List.filled(looks, 5_000))
+    }) else panic("there are five")
+
+    _ = (red.report(won, 1, 9), red.report(inconclusive, 1, 5), red.cancel(canceled))
+    for path in [planned, won, inconclusive, canceled] {
+      expect is_conflict(red.stop(path), "not_running")
+    }
+
+    _ = red.report(running, 1, 5)
+    for client in [red.pipeline, red.analyst] {
+      expect client.post("{running}/stop", "").status() == 403
+    }
+
+    expect blue.stop(running).status() == 404
+    expect red.manager.get(running).text_at("status") == "running"
+  })
+}
+
+test "when a winning look races a stop, only one of them counts" {
+  with_server(() => {
+    red = new_crew("red")
+    path = red.stake([10_000, 30_000])
+    _ = red.report(path, 1, 5)
+    statuses = simulate(only: [], () => tasks.map_index(2, i => {
+      if i == 0 { red.stop(path).status() } else { red.report(path, 2, 9).status() }
+    }))
+
+    outcome = (statuses[0], statuses[1], red.manager.get(path).text_at("status"), red.budget())
+    expect outcome is (200, 409, "stopped", 60_000) | (409, 200, "won", 80_000)
+  })
+}
+
 fn log_in(name: Str, password: Str) -> Reply {
   anonymous().post("/login", json.object().put("name", name).put("password", password).finish())
 }
@@ -685,7 +780,7 @@ fn Modeled.step(edit self, edit rng: random.Rng) -> Text {
   ]
   stakes = List.filled_by(pick(edit rng, [1, 2, 2, 2]), _ => min(pick(edit rng, amounts), 500_000))
   which = max(@paths.size - 1 - rng.below(2), 0)
-  (expected, reply) = match if @paths.is_empty() { 0 } else { rng.below(10) } {
+  (expected, reply) = match if @paths.is_empty() { 0 } else { rng.below(12) } {
     0 | 1 => (@ledger.stake(stakes), @crew.try_stake(stakes))
     2 => (@ledger.restake(which, stakes), @crew.restake(@paths[which], stakes))
     3 => (@ledger.cancel(which), @crew.cancel(@paths[which]))
@@ -695,6 +790,7 @@ fn Modeled.step(edit self, edit rng: random.Rng) -> Text {
       body = json.object().put("granted", granted).finish()
       (@ledger.grant(granted), @crew.analyst.put("{@crew.path}/grant", body))
     }
+    5 => (@ledger.stop(which), @crew.stop(@paths[which]))
     else => {
       due = min(@ledger.trials[which].seen.size + 1, 2)
       (look, showing) = (pick(edit rng, [1, 2, due, due]), pick(edit rng, Showing.all))
@@ -767,7 +863,7 @@ test "a long run against the model meets each of its refusals" {
   with_server(() => {
     expect play_against_model(1, 600).keys().sorted().join(" ").trim()
       == "already_reported already_spent already_won bad_request canceled counts_fell not_found "
-        + "out_of_order over_budget stake_locked"
+        + "not_running out_of_order over_budget stake_locked stopped"
   })
 }
 
@@ -782,6 +878,9 @@ fn set_up_customer(name: Str) -> Customer {
   _ = crew.restake(crew.stake([5_000]), [10_000, 30_000])
   won = crew.stake([10_000, 30_000])
   for (look, percent) in [(1, 6), (2, 9)] { _ = crew.report(won, look, percent) }
+  stopped = crew.stake([1_000, 1_000])
+  _ = (crew.report(stopped, 1, 6), crew.stop(stopped))
+  _ = crew.stake([1_000])  // The access test can't repeat a stake that's followed by a stop.
   _ = crew.manager.get("{crew.path}/estimate?visitors=1000&baseline=50000")
   Customer {
     people: [crew.manager, crew.pipeline],
@@ -795,6 +894,7 @@ fn set_up_customer(name: Str) -> Customer {
       (crew.pipeline, "POST /teams/:team/experiments"),
       (crew.pipeline, "PUT /teams/:team/experiments/:id/looks"),
       (crew.pipeline, "POST /teams/:team/experiments/:id/cancel"),
+      (crew.pipeline, "POST /teams/:team/experiments/:id/stop"),
       (crew.manager, "PUT /teams/:team/experiments/:id/looks/:look"),
     ],
     leavers: [(spare, crew.analyst.new_request("DELETE", membership, ""))],
@@ -818,7 +918,8 @@ test "no route tells an outsider that we've staked" {
   two_worlds.run(with_server, worlds => {
     (red, joined) = (new_crew("red"), as_user("sam").with_login(enter("/join", "sam")))
     sam = joined.with_login(change_password(joined, "sam password", "sam password"))
-    _ = worlds.secretly(owner: red.manager, outsiders: [sam], () => red.try_stake([1_000]))
+    staked = worlds.secretly(owner: red.manager, outsiders: [sam], () => red.try_stake([1_000]))
+    _ = sam.post("{red.path}/experiments/{staked.text_at("id")}/stop", "")
   })
 }
 
@@ -854,13 +955,13 @@ fn Crew.all_told(self, other_path: Str, id: Str) -> List<Text> {
       replies.push(@manager.get(asked))
     }
 
-    replies.extend([@restake(path, [1]), @cancel(path), @report(path, 1, 6)])
+    replies.extend([@restake(path, [1]), @cancel(path), @stop(path), @report(path, 1, 6)])
   }
 
   told + replies.map(reply => "{reply.status()} {reply.body}")
 }
 
-type Deed = restake | peek | win | cancel | spend_the_rest | get_a_grant | get_a_member
+type Deed = restake | peek | win | cancel | stop | spend_the_rest | get_a_grant | get_a_member
 
 fn Crew.carry_out(self, deed: Deed, test_path: Str) -> Reply {
   match deed {
@@ -868,6 +969,11 @@ fn Crew.carry_out(self, deed: Deed, test_path: Str) -> Reply {
     :peek => @report(test_path, 1, 6)
     :win => @report(test_path, 2, 9)
     :cancel => @cancel(@stake([5_000]))
+    :stop => {
+      hopeless = @stake([1_000, 1_000])
+      _ = @report(hopeless, 1, 3)
+      @stop(hopeless)
+    }
     :spend_the_rest => @try_stake([@budget()])
     :get_a_grant => @analyst.put("{@path}/grant", `{"granted":2000000}`)
     :get_a_member => appoint(@analyst, @path, "sam", "manager").0.get(test_path)

@@ -9,7 +9,12 @@ pub table Showing | percent: Int | p_values: [Int; 2] {
   clear           | 9            | [293, 0]
 }
 
-pub data Trial { stakes: List<Int>, seen: List<Showing> = [], is_canceled: Bool = false }
+pub data Trial {
+  stakes: List<Int>,
+  seen: List<Showing> = [],
+  is_canceled: Bool = false,
+  is_stopped: Bool = false,
+}
 
 pub fn Trial.verdict(self, at: Int) -> Text {
   if @seen[at].p_values[at] < @stakes[at] { return "win" }
@@ -18,6 +23,7 @@ pub fn Trial.verdict(self, at: Int) -> Text {
 
 pub fn Trial.status(self) -> Text {
   if @is_canceled { return "canceled" }
+  if @is_stopped { return "stopped" }
   if @seen.is_empty() { return "planned" }
   match @verdict(@seen.size - 1) {
     "win" => "won"
@@ -66,6 +72,12 @@ pub fn Ledger.cancel(edit self, which: Int) -> Text {
   ""
 }
 
+pub fn Ledger.stop(edit self, which: Int) -> Text {
+  if @trials[which].status() is not ("running" | "stopped") { return "not_running" }
+  @trials[which].is_stopped = true
+  ""
+}
+
 pub fn Ledger.report(edit self, which: Int, look: Int, showing: Showing) -> Text {
   edit trial = @trials[which]
   if look > trial.stakes.size { return "not_found" }
@@ -74,6 +86,7 @@ pub fn Ledger.report(edit self, which: Int, look: Int, showing: Showing) -> Text
   }
 
   if trial.is_canceled { return "canceled" }
+  if trial.is_stopped { return "stopped" }
   if trial.status() == "won" { return "already_won" }
   if look > trial.seen.size + 1 { return "out_of_order" }
   if look == 2 and 2 * showing.percent < trial.seen[0].percent { return "counts_fell" }

@@ -101,6 +101,26 @@ pub fn canceling(edit state: State, tx: Tx, team: Str, id: Str) -> ExperimentVie
   experiment_routes.return_stake(edit state, tx, team, id)
 }
 
+pub fn stopping(edit state: State, tx: Tx, team: Str, id: Str) -> ExperimentView {
+  claim if (old state).experiment(team, id) is some(was) and was.status() is :running | :stopped {
+    succeeds == has_role(old state, tx, team, :manager)
+  } else {
+    fails
+  }
+
+  claim state.team(team) == (old state).team(team)
+  claim if succeeds {
+    (old state).experiment(team, id) is some(was)
+      and state.experiment(team, id) is some(saved)
+      and saved.status() == :stopped
+      and saved.plan == was.plan
+      and saved.outcomes == was.outcomes
+      and result == experiment_routes.view(id, saved)
+  }
+
+  experiment_routes.end_early(edit state, tx, team, id)
+}
+
 pub fn reporting(edit state: State, tx: Tx, team: Str, id: Str, look: LookNumber, counts: Counts) {
   spec is_pipeline = has_role(old state, tx, team, :pipeline)
   claim if (old state).experiment(team, id) is none { fails }

@@ -101,6 +101,8 @@ fn is_canceled(stored: Private<Experiment>?) -> Bool {
   stored is some(row) and open(row).is_canceled
 }
 
+fn is_stopped(stored: Private<Experiment>?) -> Bool { stored is some(row) and open(row).is_stopped }
+
 fn result_count(stored: Private<Experiment>?) -> Int {
   if stored is some(row) { open(row).outcomes.size } else { 0 }
 }
@@ -121,6 +123,13 @@ fn is_within_ceiling(was: Private<Experiment>?, now: Private<Experiment>?) -> Bo
 fn keeps_results(was: Private<Experiment>?, now: Private<Experiment>?) -> Bool {
   (earlier, later) = (open(was else return false), open(now else return false))
   later.outcomes.first_items(earlier.outcomes.size) == earlier.outcomes
+}
+
+// Whether an experiment that's stopped, now or before, is left stopped and otherwise as it was.
+fn stands_still(was: Private<Experiment>?, now: Private<Experiment>?) -> Bool {
+  if not is_stopped(was) and not is_stopped(now) { return true }
+  (earlier, later) = (open(was else return false), open(now else return false))
+  later.is_stopped and later.outcomes == earlier.outcomes and later.cost() == earlier.cost()
 }
 
 pub State is saved_state.Stored {
@@ -217,6 +226,18 @@ pub State is saved_state.Stored {
 
     kept_stays_canceled = tx.keeps_rule("a canceled experiment stays canceled", stays_canceled)
     proved require kept_stays_canceled
+
+    stopped_by_manager = experiments.all_changes(before.experiments, ((team, _), was, now) => {
+      before.roles.get((team, tx.user_id)) == some(:manager) or is_stopped(now) == is_stopped(was)
+    })
+
+    kept_stopped_by_manager =
+      tx.keeps_rule("only a team's manager stops a test", stopped_by_manager)
+    proved require kept_stopped_by_manager
+
+    still = experiments.all_changes(before.experiments, (_, was, now) => stands_still(was, now))
+    kept_still = tx.keeps_rule("a stopped experiment stays as it was", still)
+    proved require kept_still
 
     // An honest request can break this one, so it has a message, which is sent with a 409.
     within_quota = experiments.all_changes(before.experiments, ((team, _), _, _) => {

@@ -166,6 +166,29 @@ test "a larger stake from before the ceiling can be tested or canceled, but not 
   expect broken_by_saving(bought, "manager", later) == "a new stake is at most 10%"
 }
 
+// An experiment of three looks, of which `taken` have been reported with no win.
+fn under_way(taken: Int, is_stopped: Bool = false) -> Experiment {
+  looks = [10, 20, 30].map(visitors => experiment.PlannedLook { visitors, stake: 100 })
+  var tested = Experiment("Test", looks, 50)
+  for look in 0..taken { tested.report(look, counts((30, 1), (30, 1))) }
+  if is_stopped { tested.stop() }
+  tested
+}
+
+test "only a team's manager stops a test" {
+  stopped = under_way(1, is_stopped: true)
+  expect broken_by_saving(under_way(1), "manager", stopped) == ""
+  expect broken_by_saving(under_way(1), each("analyst", "pipeline", "rival", ""), stopped)
+    == "only a team's manager stops a test"
+}
+
+test "a stopped experiment can't be resumed, or take another look" {
+  (stopped, rule) = (under_way(1, is_stopped: true), "a stopped experiment stays as it was")
+  expect broken_by_saving(stopped, "pipeline", stopped) == ""
+  expect broken_by_saving(stopped, "manager", under_way(1)) == rule
+  expect broken_by_saving(stopped, "pipeline", under_way(2, is_stopped: true)) == rule
+}
+
 test "a team has at most 100,000 experiments" {
   var before = red_team()
   for i in 1..100_000 {
