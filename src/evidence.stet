@@ -78,7 +78,7 @@ pub fn Counts.p_value(self) -> Chance {
 
 // Returns how many times as likely a split becomes if one purchase moves from the other arm to this
 // one. That's 0 if there's none to move, or nobody left to make it.
-fn odds_of_one_more(
+pub fn odds_of_one_more(
   visitors: Int,
   purchases: Int,
   other_visitors: Int,
