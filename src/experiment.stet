@@ -54,6 +54,13 @@ pub fn plan_of(proposal: Proposal) -> Plan {
 // What a look found. The verdict is kept, so it stands even if a later release tests differently.
 pub data Outcome { counts: Counts, p_value: Chance, is_win: Bool }
 
+pub fn judge(counts: Counts, stake: Stake) -> Outcome {
+  p_value = counts.p_value()
+
+  // A stake of over a half could otherwise be passed by a variant that's behind.
+  Outcome { counts, p_value, is_win: p_value < stake and counts.variant_leads() }
+}
+
 // `not_yet` is for a look that didn't win but has more after it.
 pub type Verdict = win | not_yet | no_win
 
@@ -217,12 +224,9 @@ pub fn Experiment.report(edit self, look: Size, counts: Counts) {
   }
 
   if @refusal_of_new_look(look, counts) is some(refusal) { fail refusal }
-  p_value = counts.p_value()
-
-  // A stake of over a half could otherwise be passed by a variant that's behind.
-  is_win = p_value < @plan[look].stake and counts.variant_leads()
-  @outcomes.push(Outcome { counts, p_value, is_win })
-  if is_win { @reward = @stake * @reward_percent / 100 }
+  outcome = judge(counts, @plan[look].stake)
+  @outcomes.push(outcome)
+  if outcome.is_win { @reward = @stake * @reward_percent / 100 }
 }
 
 pub spec fn Experiment.is_due(self, look: Int, counts: Counts) -> Bool {

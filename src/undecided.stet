@@ -47,6 +47,12 @@ pub fn Undecided.take_look(edit self, variance: F64, chance_to_pass: F64) -> Cha
   won
 }
 
+// Takes a look that's sure to pass, and returns the chance that the experiment is won there.
+pub fn Undecided.win_all(edit self) -> Chance {
+  @cells.clear()
+  replace(edit @chance, 0)
+}
+
 // Multiplies each lead by `scale`, and shares its chance between the two nearest of a new set of
 // cells, which has `size` of them under `cutoff`.
 fn Undecided.shrink(self, scale: F64, cutoff: F64, size: Int) -> List<F64> {
