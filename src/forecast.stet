@@ -1,12 +1,13 @@
 // How an experiment is likely to end, if its new visitors buy at given rates.
 import json { Json }
+import server/http
 import ./evidence { Arm, Chance, Counts, million, Visitors }
 import ./experiment { judge, Outcome, Plan, PlannedLook }
 import ./prospect { Growth, Prospect }
 import ./undecided { Undecided }
 
 // The control's purchase rate, and the variant's rise above it.
-pub data Rates { baseline: Chance, lift: Chance }
+pub data Rates is http.Query { baseline: Chance, lift: Chance }
   where baseline + lift <= million, "baseline and lift can't add up to more than 1000000"
 
 // The chance that the experiment is won at this look. Clients count looks from 1.

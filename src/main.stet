@@ -18,6 +18,7 @@ import ./accounts
 import ./analysts
 import ./estimate_routes
 import ./experiment_routes
+import ./forecast_routes
 import ./look_routes
 import ./member_routes
 import ./privacy
@@ -58,6 +59,7 @@ fn add_routes(edit router: http.Router<Text>) {
   experiment_routes.add_routes(edit router)
   look_routes.add_routes(edit router)
   estimate_routes.add_routes(edit router)
+  forecast_routes.add_routes(edit router)
   router.health("/healthz", () => true)
 }
 

@@ -475,6 +475,113 @@ fn Crew.report_counts(
   @pipeline.put("{test_path}/looks/{look}", json.encode(seen))
 }
 
+const usual_rates = "baseline=50000&lift=5000"
+
+fn Crew.forecast(self, test_path: Str, rates: Str = usual_rates) -> Reply {
+  @manager.get("{test_path}/forecast?{rates}")
+}
+
+fn is_about_chance(shown: Int, expected: Int) -> Bool { (shown - expected).abs() <= 10_000 }
+
+fn is_about_visitors(shown: Int, expected: Int) -> Bool {
+  (shown - expected).abs() * 100 <= 3 * expected
+}
+
+// Each look is given as its number and its chance.
+fn expect_chances(forecast: Reply, looks: [(Int, Int)]) {
+  expect forecast.int_at("looks.size") == looks.size
+  for i, (look, chance) in looks {
+    expect forecast.int_at("looks.{i}.look") == look
+    expect is_about_chance(forecast.int_at("looks.{i}.chance"), chance)
+  }
+
+  expect forecast.int_at("chance")
+    == List.filled_by(looks.size, i => forecast.int_at("looks.{i}.chance")).sum()
+}
+
+test "a forecast before any results has the chance of each look" {
+  with_server(() => {
+    red = rich_crew("red")
+    path = red.stake_looks(three_looks)
+    hopeful = red.forecast(path)
+    expect_chances(hopeful, [(1, 155_000), (2, 376_000), (3, 283_000)])
+    expect is_about_chance(hopeful.int_at("chance"), 814_000)
+    expect is_about_visitors(hopeful.int_at("expected_visitors"), 23_150)
+    expect is_about_chance(red.forecast(path, "baseline=50000&lift=0").int_at("chance"), 37_000)
+
+    tiny = red.stake_looks(`[{"visitors":3,"stake":50000}]`)
+    expect red.forecast(tiny, "baseline=0&lift=1000000").body
+      == `{"looks":[{"look":1,"chance":0}],"chance":0,"expected_visitors":3}`
+  })
+}
+
+test "a forecast starts from the last reported counts" {
+  with_server(() => {
+    red = rich_crew("red")
+    for (purchases, second, third) in [(550, 529_000, 335_000), (450, 1_000, 120_000)] {
+      path = red.stake_looks(three_looks)
+      _ = red.report_counts(path, 1, 10_000, (500, purchases))
+      expect_chances(red.forecast(path), [(2, second), (3, third)])
+    }
+  })
+}
+
+test "after a late look, a forecast knows the next verdicts but doesn't give them" {
+  with_server(() => {
+    red = rich_crew("red")
+    path = red.stake_looks(three_looks)
+    late = red.report_counts(path, 1, 30_000, (1_500, 1_610))
+    expect late.text_at("verdict") == "not_yet" and late.int_at("p_value") == 22_353
+
+    certain = `{"looks":[{"look":2,"chance":0},{"look":3,"chance":1000000}],"chance":1000000,`
+      + `"expected_visitors":30000}`
+    expect red.forecast(path).body == certain
+    expect red.manager.get(path).text_at("status") == "running" and red.budget() == 1_950_000
+
+    hopeless = red.stake_looks(three_looks)
+    _ = red.report_counts(hopeless, 1, 30_000, (1_500, 1_560))
+    expect red.forecast(hopeless).body == certain.replace("1000000", "0")
+  })
+}
+
+const bad_rates: List<Text> = [
+  "",
+  "baseline=50000",
+  "lift=5000",
+  "baseline=50000&lift=",
+  "baseline=-1&lift=5000",
+  "baseline=50000&lift=-1",
+  "baseline=0.05&lift=5000",
+  "baseline=50000&lift=950001",
+  "baseline=9223372036854775807&lift=9223372036854775807",
+]
+
+test "a forecast is for the team and analysts, and needs rates that make sense" {
+  with_server(() => {
+    (red, blue) = (rich_crew("red"), rich_crew("blue"))
+    path = red.stake([5_000, 5_000])
+    _ = red.report(path, 1, 5)
+    for client in [red.pipeline, red.analyst] {
+      expect client.get("{path}/forecast?{usual_rates}").body == red.forecast(path).body
+    }
+
+    expect blue.forecast(path).status() == 404
+    expect red.forecast("{red.path}/experiments/none").status() == 404
+    expect red.forecast(path, "baseline=50000&lift=950000").status() == 200
+    for rates in bad_rates { expect red.forecast(path, rates).status() == 400 }
+  })
+}
+
+test "a finished experiment has no forecast" {
+  with_server(() => {
+    red = rich_crew("red")
+    (won, inconclusive, canceled) =
+      (red.stake([5_000, 5_000]), red.stake([5_000]), red.stake([5_000]))
+    _ = (red.report(won, 1, 9), red.report(inconclusive, 1, 5), red.cancel(canceled))
+    for path in [won, inconclusive, canceled] { expect is_conflict(red.forecast(path), "finished") }
+  })
+}
+
 test "a stopped experiment keeps its results and its stake, and takes no more looks" {
   with_server(() => {
     red = rich_crew("red")
@@ -493,7 +600,7 @@ test "a stopped experiment keeps its results and its stake, and takes no more lo
       expect is_conflict(red.report_counts(path, 1, 10_000, (500, 900)), "already_reported")
       expect is_conflict(red.cancel(path), "stake_locked")
       expect is_conflict(red.restake(path, [5_000]), "stake_locked")
-      expect red.budget() == 1_950_000
+      expect is_conflict(red.forecast(path), "finished") and red.budget() == 1_950_000
       power_loss()
       start([])
     }
@@ -880,7 +987,7 @@ fn set_up_customer(name: Str) -> Customer {
   for (look, percent) in [(1, 6), (2, 9)] { _ = crew.report(won, look, percent) }
   stopped = crew.stake([1_000, 1_000])
   _ = (crew.report(stopped, 1, 6), crew.stop(stopped))
-  _ = crew.stake([1_000])  // The access test can't repeat a stake that's followed by a stop.
+  _ = crew.forecast(crew.stake([1_000]))
   _ = crew.manager.get("{crew.path}/estimate?visitors=1000&baseline=50000")
   Customer {
     people: [crew.manager, crew.pipeline],
@@ -955,6 +1062,7 @@ fn Crew.all_told(self, other_path: Str, id: Str) -> List<Text> {
       replies.push(@manager.get(asked))
     }
 
+    replies.push(@forecast(path))
     replies.extend([@restake(path, [1]), @cancel(path), @stop(path), @report(path, 1, 6)])
   }
 

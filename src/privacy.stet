@@ -10,6 +10,8 @@ import ./estimate_routes { Question }
 import ./evidence { Counts }
 import ./experiment { Experiment, Proposal }
 import ./experiment_routes { ExperimentView, NewExperiment }
+import ./forecast { Rates }
+import ./forecast_routes
 import ./look_routes { LookNumber }
 import ./member_routes
 import ./paging { Listing, Wanted }
@@ -161,6 +163,23 @@ pub fn kept_from_estimate(
     edit state,
     caller,
     now => estimate_routes.answer(now, caller, team, question),
+  )
+}
+
+pub fn kept_from_forecast(
+  edit state: State,
+  secret: Secret,
+  caller: SignedIn<Text>,
+  team: Str,
+  id: Str,
+  rates: Rates,
+) -> ProofOnly<Bool> {
+  claim result
+
+  secret.survives_read(
+    edit state,
+    caller,
+    now => forecast_routes.answer(now, caller, team, id, rates),
   )
 }
 

@@ -10,6 +10,8 @@ import ./estimate_routes { Estimate, Question }
 import ./evidence { Counts }
 import ./experiment { plan_of, Proposal }
 import ./experiment_routes { ExperimentView, NewExperiment }
+import ./forecast { Forecast, Rates }
+import ./forecast_routes
 import ./look_routes { LookNumber, VerdictView }
 import ./state { analyst_role, Role, State }
 import ./team_routes { TeamView }
@@ -206,4 +208,23 @@ pub fn estimating(state: State, caller: SignedIn<Text>, team: Str, question: Que
   }
 
   estimate_routes.answer(state, caller, team, question)
+}
+
+pub fn forecasting(
+  state: State,
+  caller: SignedIn<Text>,
+  team: Str,
+  id: Str,
+  rates: Rates,
+) -> Forecast {
+  claim succeeds
+    == (may_see(state, caller, team)
+      and state.experiment(team, id) is some(saved)
+      and saved.status() is :planned | :running)
+  claim if succeeds {
+    state.experiment(team, id) is some(saved)
+      and result == forecast.of(saved.plan, saved.outcomes, rates)
+  }
+
+  forecast_routes.answer(state, caller, team, id, rates)
 }

@@ -1,0 +1,24 @@
+// How an experiment is likely to end. Asking is free.
+import error
+import server/http { Request, SignedIn }
+import server/verbs { Verbs }
+import ./access
+import ./forecast { Forecast, Rates }
+import ./state { database, State }
+
+pub fn add_routes(edit router: http.Router<Text>) {
+  router.read("GET /teams/:team/experiments/:id/forecast", show)
+}
+
+fn show(caller: SignedIn<Text>, request: Request, team: Str, id: Str, rates: Rates) -> Forecast {
+  database.read(request, state => answer(state, caller, team, id, rates))
+}
+
+pub fn answer(state: State, caller: SignedIn<Text>, team: Str, id: Str, rates: Rates) -> Forecast {
+  tested = access.experiment(state, access.viewer_for(state, caller, team), id)
+  if tested.status() is not (:planned | :running) {
+    fail error.conflict("The experiment has finished.", code: "finished")
+  }
+
+  forecast.of(tested.plan, tested.outcomes, rates)
+}
