@@ -22,7 +22,9 @@ pub data Estimate {
 pub Estimate is Json { writes_null = true }
 
 // The most that a manager could stake now.
-fn largest_stake(funds: Budget) -> Chance { min(funds.available(), max_stake) }
+pub fn largest_stake(funds: Budget) -> Chance { min(funds.available(), max_stake) }
+
+pub fn is_affordable(funds: Budget, stake: Chance) -> Bool { 1 <= stake <= funds.available() }
 
 fn estimate(funds: Budget, visitors: Visitors, baseline: Chance, stake: Chance) -> Estimate {
   require stake <= max_stake
@@ -37,7 +39,7 @@ fn estimate(funds: Budget, visitors: Visitors, baseline: Chance, stake: Chance) 
     visitors,
     baseline,
     stake,
-    is_affordable: 1 <= stake <= funds.available(),
+    is_affordable: is_affordable(funds, stake),
     detectable_lift: power.detectable_lift(visitors, baseline, stake),
   }
 }

@@ -16,6 +16,7 @@ import server/store
 import ./access
 import ./accounts
 import ./analysts
+import ./design_routes
 import ./estimate_routes
 import ./experiment_routes
 import ./forecast_routes
@@ -60,6 +61,7 @@ fn add_routes(edit router: http.Router<Text>) {
   look_routes.add_routes(edit router)
   estimate_routes.add_routes(edit router)
   forecast_routes.add_routes(edit router)
+  design_routes.add_routes(edit router)
   router.health("/healthz", () => true)
 }
 

@@ -52,14 +52,16 @@ fn Crew.grant(self, granted: Int) {
     == 200
 }
 
-// The first look is at 1,000 visitors in each arm, the second at 2,000, and so on.
-fn looks(stakes: [Int]) -> Text {
+fn looks_by_step(step: Int, stakes: [Int]) -> Text {
   planned = List.filled_by(stakes.size, i => {
-    json.object().put("visitors", 1_000 * (i + 1)).put("stake", stakes[i]).finish()
+    json.object().put("visitors", step * (i + 1)).put("stake", stakes[i]).finish()
   })
 
   "[{planned.join(",")}]"
 }
+
+// The first look is at 1,000 visitors in each arm, the second at 2,000, and so on.
+fn looks(stakes: [Int]) -> Text { looks_by_step(1_000, stakes) }
 
 fn new_experiment(name: Str, stakes: [Int]) -> Text {
   "\{\"name\":{json.quote(name)},\"looks\":{looks(stakes)}}"
@@ -582,6 +584,92 @@ test "a finished experiment has no forecast" {
   })
 }
 
+fn Crew.design(self, goal: Str, rates: Str = usual_rates) -> Reply {
+  @manager.get("{@path}/design?{rates}&{goal}")
+}
+
+fn stakes_of(plan: Reply) -> List<Int> {
+  List.filled_by(plan.int_at("looks.size"), i => plan.int_at("looks.{i}.stake"))
+}
+
+test "a design can be staked as it is, and its forecast only just reaches the power" {
+  with_server(() => {
+    red = rich_crew("red")
+    plan = red.design("looks=3&stake=50000")
+    (step, stakes) = (plan.int_at("looks.0.visitors"), [3_572, 14_285, 32_143])
+    expect is_about_visitors(step, 9_490) and plan.json_at("looks") == looks_by_step(step, stakes)
+    expect plan.int_at("stake") == 50_000 and plan.json_at("is_affordable") == "true"
+    expect plan.int_at("chance") >= 800_000
+    expect is_about_visitors(plan.int_at("expected_visitors"), 22_600)
+
+    path = red.stake_looks(plan.json_at("looks"))
+    expect red.budget() == 1_950_000
+    for field in ["chance", "expected_visitors"] {
+      expect red.forecast(path).int_at(field) == plan.int_at(field)
+    }
+
+    smaller = `{"looks":` + looks_by_step(step - 1, stakes) + "}"
+    expect red.manager.put("{path}/looks", smaller).status() == 200
+    expect red.forecast(path).int_at("chance") < 800_000
+
+    for (goal, expected) in [("looks=3&power=900000", 12_870), ("looks=1", 25_000)] {
+      expect is_about_visitors(
+        red.design("{goal}&stake=50000").int_at("looks.0.visitors"),
+        expected,
+      )
+    }
+  })
+}
+
+fn no_plan(stake: Int, is_affordable: Bool) -> Text {
+  "\{\"stake\":{stake},\"is_affordable\":{is_affordable},"
+    + `"looks":null,"chance":null,"expected_visitors":null}`
+}
+
+test "a design is free, and assumes the budget or the ceiling unless it's given a stake" {
+  with_server(() => {
+    red = rich_crew("red")
+    expect red.design("looks=2").int_at("stake") == 100_000
+
+    red.grant(60_000)
+    whole = red.design("looks=2")
+    expect whole.int_at("stake") == 60_000 and stakes_of(whole) == [12_000, 48_000]
+    dear = red.design("looks=2&stake=60001")
+    expect stakes_of(dear).sum() == 60_001 and dear.json_at("is_affordable") == "false"
+
+    expect red.design("looks=3&stake=2").body == no_plan(2, true)
+    expect red.design("looks=1", "baseline=500000&lift=1").body == no_plan(60_000, true)
+    expect red.budget() == 60_000
+
+    _ = red.stake_looks(whole.json_at("looks"))
+    expect red.design("looks=1").body == no_plan(0, false)
+  })
+}
+
+test "a design is for the team and analysts, and needs a goal that makes sense" {
+  with_server(() => {
+    (red, blue) = (rich_crew("red"), rich_crew("blue"))
+    path = "{red.path}/design?{usual_rates}&looks=2"
+    for client in [red.pipeline, red.analyst] {
+      expect client.get(path).body == red.design("looks=2&power=800000").body
+    }
+
+    expect blue.manager.get(path).status() == 404
+    for goal in ["looks=100&power=990000", "looks=1&power=500000&stake=1"] {
+      expect red.design(goal, "baseline=50000&lift=950000").int_at("chance") >= 500_000
+    }
+
+    for rates in bad_rates + ["baseline=50000&lift=0"] {
+      expect red.design("looks=2", rates).status() == 400
+    }
+
+    for goal in ["", "looks=0", "looks=101"] { expect red.design(goal).status() == 400 }
+    for bad in ["stake=100001", "stake=0", "power=990001", "power=499999", "power="] {
+      expect red.design("looks=2&{bad}").status() == 400
+    }
+  })
+}
+
 test "a stopped experiment keeps its results and its stake, and takes no more looks" {
   with_server(() => {
     red = rich_crew("red")
@@ -987,7 +1075,7 @@ fn set_up_customer(name: Str) -> Customer {
   for (look, percent) in [(1, 6), (2, 9)] { _ = crew.report(won, look, percent) }
   stopped = crew.stake([1_000, 1_000])
   _ = (crew.report(stopped, 1, 6), crew.stop(stopped))
-  _ = crew.forecast(crew.stake([1_000]))
+  _ = (crew.forecast(crew.stake([1_000])), crew.design("looks=2"))
   _ = crew.manager.get("{crew.path}/estimate?visitors=1000&baseline=50000")
   Customer {
     people: [crew.manager, crew.pipeline],
@@ -1054,6 +1142,8 @@ fn Crew.all_told(self, other_path: Str, id: Str) -> List<Text> {
     intruders.try_stake([1]),
     intruders.try_stake([100_000]),
     intruders.try_stake([1_000_000]),
+    intruders.design("looks=2"),
+    @design("looks=2"),
   ]
   for team in [@path[..], other_path] {
     path = "{team}/experiments/{id}"

@@ -6,6 +6,7 @@ import server/http { SignedIn }
 import server/private_rows { Private }
 import server/saved_state { Tx }
 import server/store
+import ./design_routes { Goal }
 import ./estimate_routes { Question }
 import ./evidence { Counts }
 import ./experiment { Experiment, Proposal }
@@ -181,6 +182,18 @@ pub fn kept_from_forecast(
     caller,
     now => forecast_routes.answer(now, caller, team, id, rates),
   )
+}
+
+pub fn kept_from_design(
+  edit state: State,
+  secret: Secret,
+  caller: SignedIn<Text>,
+  team: Str,
+  goal: Goal,
+) -> ProofOnly<Bool> {
+  claim result
+
+  secret.survives_read(edit state, caller, now => design_routes.answer(now, caller, team, goal))
 }
 
 pub fn kept_from_experiment_list(

@@ -6,6 +6,7 @@
 import server/http { SignedIn }
 import server/saved_state { Tx }
 import ./budget { Millionths }
+import ./design_routes { Design, Goal }
 import ./estimate_routes { Estimate, Question }
 import ./evidence { Counts }
 import ./experiment { plan_of, Proposal }
@@ -227,4 +228,24 @@ pub fn forecasting(
   }
 
   forecast_routes.answer(state, caller, team, id, rates)
+}
+
+pub fn designing(state: State, caller: SignedIn<Text>, team: Str, goal: Goal) -> Design {
+  claim succeeds == may_see(state, caller, team)
+  claim if succeeds {
+    result.stake == (goal.stake else min(budget_of(state, team), 100_000))
+      and result.is_affordable == (1 <= result.stake <= budget_of(state, team))
+  }
+
+  // With `staking`, this says that a manager can stake an affordable plan, for exactly its `stake`.
+  claim if succeeds and result.looks is some(looks) {
+    expected = forecast.of(plan_of(looks), [], Rates { baseline: goal.baseline, lift: goal.lift })
+    looks.size == goal.looks
+      and looks.sum(look => look.stake) == result.stake
+      and result.chance == some(expected.chance)
+      and result.expected_visitors == some(expected.expected_visitors)
+      and expected.chance >= goal.power
+  }
+
+  design_routes.answer(state, caller, team, goal)
 }
