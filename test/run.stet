@@ -1,5 +1,5 @@
-// Runs the largest experiment and password that the limits allow through the built server, on real
-// sockets and files, and checks that they survive a kill.
+// Runs the largest experiment, forecast, design and password that the limits allow through the
+// built server, on real sockets and files, and checks that what's saved survives a kill.
 import exec
 import json { Json }
 import web
@@ -34,15 +34,35 @@ fn counts(lead: Int) -> Text {
     .finish()
 }
 
+// Returns the `chance` of a forecast or a design, which has to come within a second.
+fn chance_in_time(client: web.Client, path: Url) -> Int {
+  began = Clock.monotonic()
+  chance = client.get_json<json.Tree>(path).at("chance").int()
+  if Clock.monotonic() - began > 1s { panic("an answer took over a second") }
+  chance
+}
+
 fn main() {
   var server = start()
   (analyst, _) = enter("/login", "ada")
   team = analyst.post_json<Made>("/teams", `{"name":"Checkout","granted":1000000000000}`).id
   (manager, pipeline) = (appoint(analyst, team, "manager"), appoint(analyst, team, "pipeline"))
   id = manager.post_json<Made>("/teams/{team}/experiments", largest_experiment()).id
+  forecast: Url = "/teams/{team}/experiments/{id}/forecast?baseline=500000&lift=100"
+  if chance_in_time(manager, forecast) < 900_000 { panic("a likely win wasn't forecast") }
+
+  // The first needs nearly a billion visitors, and the second is the slowest that's been found.
+  for (baseline, lift) in [(500_000, 80), (100, 10)] {
+    design: Url = "/teams/{team}/design?baseline={baseline}&lift={lift}&looks=100"
+    if chance_in_time(manager, design) < 800_000 { panic("a design falls short of its power") }
+  }
+
   for look in 1..100 {
     early = put(pipeline, "/teams/{team}/experiments/{id}/looks/{look}", counts(50_000))
     if early.parse_json<Verdict>().verdict != "not_yet" { panic("an early look won") }
+
+    // Each look that's left needs no new visitors, so it takes a whole p-value.
+    if look == 1 and chance_in_time(manager, forecast) != 0 { panic("a sure loss was given hope") }
   }
 
   _ = put(pipeline, "/teams/{team}/experiments/{id}/looks/100", counts(200_000))

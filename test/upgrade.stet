@@ -1,11 +1,9 @@
 // Checks that a stake from before the ceiling keeps its terms. The last release without a ceiling
 // wrote before-ceiling/. It has one team, which was granted 2000000, with the manager max and the
 // pipeline etl. Its one experiment has a single look of 10000 visitors at 500000.
-import exec
-import io
 import json
 import web
-import ./service { enter, put, start }
+import ./service { on_old_data, put }
 
 const old_files = embed "before-ceiling/"
 
@@ -13,17 +11,6 @@ const team: Url = "/teams/06647b4a481568484dc7ec48b1280a35"
 
 const bought: Url =
   "/teams/06647b4a481568484dc7ec48b1280a35/experiments/06647b4a4af7b015ebf23ff4ea2c3525"
-
-// Runs `scene` against the built server, on a fresh copy of the old data.
-fn on_old_data<E>(scene: fn(web.Client, web.Client) fails E) {
-  io.make_folders("data")
-  for name in io.list_names("data") { io.remove("data/{name}") }
-  for (name, contents) in old_files { io.save("data/{name}", contents) }
-
-  server = start()
-  scene(enter("/login", "max").0, enter("/login", "etl").0)
-  if exec.stop(server, :term, 10s) is not :exited(0) { panic("the server didn't stop cleanly") }
-}
 
 fn budget(manager: web.Client) -> Int { manager.get_json<json.Tree>(team).at("budget").int() }
 
@@ -37,7 +24,14 @@ fn restake(manager: web.Client, stake: Int) -> u16? {
 }
 
 fn main() {
-  on_old_data((_, pipeline) => {
+  on_old_data(old_files, (_, pipeline) => {
+    // With no lift, the variant wins that stake whenever it's far enough ahead: nearly half the
+    // time.
+    forecast = pipeline.get_json<json.Tree>("{bought}/forecast?baseline=50000&lift=0")
+    if forecast.at("chance").int() is not 480_000..=500_000 {
+      panic("the forecast isn't for the stake that was bought")
+    }
+
     counts =
       `{"control":{"visitors":10000,"purchases":500},"variant":{"visitors":10000,"purchases":502}}`
     expected = `{"look":1,"stake":500000,"counts":`
@@ -50,7 +44,7 @@ fn main() {
     }
   })
 
-  on_old_data((manager, _) => {
+  on_old_data(old_files, (manager, _) => {
     for stake in [400_000, 500_000] {
       if restake(manager, stake) != some(400) or budget(manager) != 1_500_000 {
         panic("a change to a stake over the ceiling wasn't refused")
@@ -62,7 +56,7 @@ fn main() {
     }
   })
 
-  on_old_data((manager, _) => {
+  on_old_data(old_files, (manager, _) => {
     _ = manager.request("{bought}/cancel", web.Request { method: "POST" })
     if budget(manager) != 2_000_000 { panic("canceling didn't return the whole stake") }
   })
