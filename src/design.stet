@@ -17,6 +17,7 @@ pub fn suggest(looks: LookCount, stake: Chance, rates: Rates, power: Chance) -> 
     == (stake < looks or trial(looks, stake, 1_000_000_000 / looks, rates).forecast.chance < power)
   claim if result is some(found) {
     found.looks.size == looks
+      and (every i, look in found.looks { look.visitors == (i + 1) * found.looks[0].visitors })
       and found.looks.sum(look => look.stake) == stake
       and found.forecast == forecast.of(plan_of(found.looks), [], rates)
       and found.forecast.chance >= power
@@ -25,8 +26,9 @@ pub fn suggest(looks: LookCount, stake: Chance, rates: Rates, power: Chance) -> 
   // With a step that's one visitor smaller, it would fall short.
   claim if result is some(found) {
     step = found.looks[0].visitors
-    found.looks == proposal(looks, stake, step)
-      and (step == 1 or trial(looks, stake, step - 1, rates).forecast.chance < power)
+    if step > 1 and trial(looks, stake, step - 1, rates) returns smaller {
+      smaller.forecast.chance < power
+    }
   }
 
   if stake < looks { return none }
@@ -37,6 +39,9 @@ pub fn suggest(looks: LookCount, stake: Chance, rates: Rates, power: Chance) -> 
 
   // A larger step can have a slightly smaller chance, but this still ends where it crosses `power`.
   while enough - too_small > 1 {
+    invariant best == trial(looks, stake, enough, rates) and best.looks[0].visitors == enough
+    invariant too_small == 0 or trial(looks, stake, too_small, rates).forecast.chance < power
+
     step = (too_small + enough) / 2
     tried = trial(looks, stake, step, rates)
     if tried.forecast.chance < power {
@@ -67,11 +72,17 @@ fn proposal(looks: LookCount, stake: Chance, step: Visitors) -> Proposal {
   all_squares = looks * (looks + 1) * (2 * looks + 1) / 6
   var planned = List<ProposedLook>(), left = stake
   for number in 1..looks {
+    // What's been shared out is at most the earlier looks' part of the squares.
+    invariant (stake - left - (number - 1)) * all_squares * 6
+      <= (stake - looks) * (number - 1) * number * (2 * number - 1)
+
     share = 1 + (stake - looks) * number * number / all_squares
     planned.push(ProposedLook { visitors: number * step, stake: share })
     left -= share
   }
 
+  prove (looks - 1) * looks * (2 * looks - 1) <= all_squares * 6
+  prove (stake - left - (looks - 1)) * all_squares * 6 <= (stake - looks) * all_squares * 6
   planned.push(ProposedLook { visitors: looks * step, stake: left })
   planned
 }

@@ -173,7 +173,7 @@ pub fn Experiment.verdict(self, look: Size) -> Verdict {
 
 pub fn Experiment.restake(edit self, take plan: Plan) {
   claim succeeds == (old @outcomes.is_empty() and not old @is_canceled)
-  claim if succeeds { @plan == old plan } else { identical(self, old self) }
+  claim if succeeds { @plan == old plan and @cost() == @stake } else { identical(self, old self) }
 
   if @is_canceled { fail Refusal.canceled }
   if not @outcomes.is_empty() { fail Refusal.stake_locked }

@@ -23,6 +23,15 @@ pub fn of(plan: Plan, outcomes: [Outcome], rates: Rates) -> Forecast {
   claim every i, shown in result.looks { shown.look == outcomes.size + i + 1 and shown.chance >= 0 }
   claim result.chance == result.looks.sum(shown => shown.chance) and result.chance <= 1_000_000
 
+  // A look that needs no new visitors wins just when its report would, unless an earlier one has.
+  claim every i, shown in result.looks {
+    planned = plan[outcomes.size + i]
+    if outcomes.last() is some(last) and last.counts.smaller_arm() >= planned.visitors {
+      passes = last.counts.p_value() < planned.stake and last.counts.variant_leads()
+      shown.chance == if passes { 1_000_000 - result.looks[..i].sum(it => it.chance) } else { 0 }
+    }
+  }
+
   seen = outcomes.last()?.counts
   reached = seen?.smaller_arm() else 0
   var undecided = Undecided(), looks = List<LookChance>(), visitor_millionths = 0
