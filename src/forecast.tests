@@ -199,9 +199,9 @@ fn any_up_to(edit rng: random.Rng, limit: Int) -> Int {
 
 fn any_case(edit rng: random.Rng) -> Case {
   limit = 2 + any_up_to(edit rng, 999_999_998)
-  count = pick(edit rng, [1, 2, 5, 100])
+  count = pick(edit rng, [1, 2, 5, 99])
   sizes = Set.of(List.filled_by(count, _ => 2 + any_up_to(edit rng, limit - 2))).keys().sorted()
-  looks = sizes.map(visitors => (visitors, 1 + any_up_to(edit rng, 999_998 / count)))
+  looks = sizes.map(visitors => (visitors, 1 + any_up_to(edit rng, 999_999 / count - 1)))
   arms = [0, 1].map(_ => {
     visitors = 1 + any_up_to(edit rng, limit - 1)
     (visitors, any_up_to(edit rng, visitors))
