@@ -6,6 +6,7 @@
 import server/http { SignedIn }
 import server/saved_state { Tx }
 import ./budget { Millionths }
+import ./design
 import ./design_routes { Design, Goal }
 import ./estimate_routes { Estimate, Question }
 import ./evidence { Counts }
@@ -237,9 +238,14 @@ pub fn designing(state: State, caller: SignedIn<Text>, team: Str, goal: Goal) ->
       and result.is_affordable == (1 <= result.stake <= budget_of(state, team))
   }
 
+  spec rates = Rates { baseline: goal.baseline, lift: goal.lift }
+  claim if succeeds {
+    result.looks == design.suggest(goal.looks, result.stake, rates, goal.power)?.looks
+  }
+
   // With `staking`, this says that a manager can stake an affordable plan, for exactly its `stake`.
   claim if succeeds and result.looks is some(looks) {
-    expected = forecast.of(plan_of(looks), [], Rates { baseline: goal.baseline, lift: goal.lift })
+    expected = forecast.of(plan_of(looks), [], rates)
     looks.size == goal.looks
       and looks.sum(look => look.stake) == result.stake
       and result.chance == some(expected.chance)
