@@ -1,11 +1,11 @@
 # Notes
 
 ## Open questions about the spec
-- **Should a design's step be the smallest of all that reach its `power`?** It's one that does, where one visitor fewer wouldn't, as the ticket says. Fisher's test gains power in a sawtooth, so a step that's smaller still can sometimes reach it too.
+- **What should voiding do if the team has already spent the reward?** Taking it back would put the budget below zero (rule 1), taking part of it would unbalance the books (rule 2), and the ticket keeps the grant as it is. So for now that void gets 409 `over_budget` and changes nothing. It works once an analyst raises the grant, or a manager frees enough of a `planned` stake. Until then the false win still reads `won`.
 
 ## Rules that must always hold
 1. My team's budget is a whole number of millionths, and never goes below zero.
-2. The books balance: our budget is what we were granted, less what we staked, plus what we earned back.
+2. The books balance: our budget is what we were granted, less what we staked, plus what we earned back from wins that weren't voided.
 3. Once any results have arrived, nobody can change the stake, take it back or rewrite a result.
 4. A win is declared only when the evidence passes the threshold bought for that look, and never for a variant that did no better than the control.
 5. Reading a look again, or sending it again, costs nothing and earns nothing.
@@ -17,6 +17,8 @@
 11. A stopped experiment never takes another look, and stopping never moves the budget or changes a result.
 12. A suggested plan that I can afford can be staked just as it is, and costs exactly its `stake`.
 13. Asking for a design or a forecast changes nothing, and tells an outsider nothing.
+14. Only an analyst voids a win, and a voided experiment stays voided.
+15. A voided win's reward is taken back once, and is never earned again.
 
 ## Other rules
 - A discovery earns back a share of its experiment's whole stake, rounded down: half, unless the analyst picks 1% to 99% when making the team. A false alarm is rewarded like any win, and even a lucky team needs a new grant in the end.
@@ -34,14 +36,17 @@
 - A grant can be lowered only as far as what the team has spent. A team's reward percentage is fixed when it's made.
 - Looks are reported in order, each once both arms have its planned visitors. A win ends the experiment, and one that's abandoned stays `running` until a manager stops it.
 - Only a `running` experiment can be stopped, and stopping it again is harmless. Any new look in its plan then gets `stopped`, even one that's too early or out of order. Its last verdict stays `not_yet`, and its whole stake stays spent and locked.
+- Only a `won` experiment can be voided, and any other gets 409 `not_won`. Voiding it again is harmless, even on an empty budget. An analyst needs no role in the team to do it. Any other member gets 403, and an outsider 404.
+- Voiding takes the whole reward out of the budget, or gets 409 `over_budget` if the budget is less than that. The stake stays spent and locked, and the grant stays as it is.
+- A `voided` experiment's `reward` reads 0, and so does its winning look's, whose verdict is still `win`. Otherwise it's treated as a won one: a new look gets `already_won`, a stop `not_running` and a forecast `finished`.
 - A forecast is only for a `planned` or `running` experiment. It starts from the last reported counts, and at each look an arm that's short grows to just the planned visitors. A look that needs no new visitors is judged as its report would be, and one that even the best result couldn't win has a chance of 0.
 - A forecast's chances are each within 20000 of the real test's, if by every look each arm expects 100 buyers and 100 non-buyers more than were last reported. They add up to exactly its `chance`, and `expected_visitors` is worked out from them as they're shown.
-- A design gives each look a stake of 1, and shares the rest by the squares of the looks' numbers, rounded down, with what's left going to the last. Look n comes at n steps of visitors. There's no plan if the stake is less than the number of looks, or if the largest step that fits in a billion visitors falls short of `power`.
+- A design gives each look a stake of 1, and shares the rest by the squares of the looks' numbers, rounded down, with what's left going to the last. Look n comes at n steps of visitors. The step reaches `power` where one visitor fewer wouldn't, but needn't be the smallest of all that do. There's no plan if the stake is less than the number of looks, or if the largest step that fits in a billion visitors falls short of `power`.
 - A design's `stake` and `is_affordable` are as in an estimate, even when there's no plan. So with an empty budget and no `stake`, they're 0 and false.
 - Counts are running totals and can't fall. `purchases` counts visitors who bought, so it's at most `visitors`.
-- A reported look can't be corrected, even by an analyst, who can make up for a mistake with a larger grant.
+- A reported look can't be corrected, even by an analyst, who can void a false win, or make up for a mistake with a larger grant.
 - A p-value is shown rounded down, so 0 means under a millionth. It's first raised by less than a billionth of itself, so that rounding never makes a win.
-- A reread look has the same counts, p-value, verdict and reward. Its `budget` and `next_test` are as of now, unless a report is repeated under its `idempotency-key`, which gets the first reply.
+- A reread look has the same counts, p-value and verdict. Its `reward`, `budget` and `next_test` are as of now, unless a report is repeated under its `idempotency-key`. That gets the first reply, even if the win has since been voided, and earns nothing.
 - `next_test` assumes the look's smaller arm, its control's rate, and the least of the experiment's stake, the budget and 100000. `GET estimate` takes a `stake` of 1 to 100000, and with none assumes the budget or 100000, whichever is less.
 - Anyone may make an account, which sees nothing until an analyst gives it a role. A member has one role in each team. An analyst needs a role too, to stake or report. Another team's paths get 404.
 - Changing a password takes the old one, and a wrong one gets 403. It ends every session of that account, begins a new one, and leaves the account's roles. The new one may be one that they've had before, and earlier tokens stay dead even so. A forgotten password can't be reset, and `ANALYST_PASSWORD` doesn't reset an analyst's.
