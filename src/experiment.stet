@@ -64,13 +64,14 @@ pub fn judge(counts: Counts, stake: Stake) -> Outcome {
 // `not_yet` is for a look that didn't win but has more after it.
 pub type Verdict = win | not_yet | no_win
 
-pub type Status = planned | running | won | inconclusive | canceled | stopped
+pub type Status = planned | running | won | inconclusive | canceled | stopped | voided
 
 // Why an experiment can't be changed as asked. A case's name is the error code that a client gets.
 pub table Refusal  | reason: error.Sentence {
   canceled         | "The experiment was canceled."
   stopped          | "The experiment was stopped, so it takes no more looks."
   not_running      | "Only an experiment that's running can be stopped."
+  not_won          | "Only an experiment that was won can be voided."
   stake_locked     | "Results have arrived, so the stake can't be changed."
   already_won      | "The experiment was won at an earlier look."
   already_reported | "That look was reported with other counts."
@@ -88,16 +89,22 @@ pub type Experiment {
   pub readonly outcomes: List<Outcome> = [],  // One for each look that's been taken, in order.
   pub readonly is_canceled: Bool = false,
   pub readonly is_stopped: Bool = false,
+  pub readonly is_voided: Bool = false,
 }
   claim @stake == @plan.sum(look => look.stake)
   claim @reward
-    == if @outcomes.any(outcome => outcome.is_win) { @stake * @reward_percent / 100 } else { 0 }
+    == if @outcomes.any(outcome => outcome.is_win) and not @is_voided {
+      @stake * @reward_percent / 100
+    } else {
+      0
+    }
   claim @reward < @stake
   claim @outcomes.size <= @plan.size
   claim if @is_canceled { @outcomes.is_empty() }
   claim if @is_stopped {
     0 < @outcomes.size < @plan.size and @outcomes.all(outcome => not outcome.is_win)
   }
+  claim if @is_voided { @outcomes.any(outcome => outcome.is_win) }
   // A look is won just when its p-value is below its own stake and the variant leads.
   claim every i, outcome in @outcomes {
     outcome.is_win == (outcome.p_value < @plan[i].stake and outcome.counts.variant_leads())
@@ -135,6 +142,9 @@ pub fn Experiment.cost(self) -> Int {
     result == @plan.sum(look => look.stake)
   }
 
+  // A voided win leaves its team no better off than a loss would have.
+  claim if @is_voided { result == @plan.sum(look => look.stake) }
+
   if @is_canceled { 0 } else { @stake - @reward }
 }
 
@@ -143,7 +153,8 @@ pub fn Experiment.status(self) -> Status {
   claim match result {
     :canceled => @is_canceled
     :planned => not @is_canceled and @outcomes.is_empty()
-    :won => has_win
+    :won => has_win and not @is_voided
+    :voided => has_win and @is_voided
     :running => not @is_stopped and not has_win and 0 < @outcomes.size < @plan.size
     :stopped => @is_stopped
     :inconclusive => not has_win and @outcomes.size == @plan.size
@@ -151,11 +162,13 @@ pub fn Experiment.status(self) -> Status {
 
   if @is_canceled { return :canceled }
   if @is_stopped { return :stopped }
+  if @is_voided { return :voided }
   if @is_won() { return :won }
   if @outcomes.is_empty() { return :planned }
   if @outcomes.size < @plan.size { :running } else { :inconclusive }
 }
 
+// This stays true once the win is voided, since its look stays on record.
 pub fn Experiment.is_won(self) -> Bool { @outcomes.any(outcome => outcome.is_win) }
 
 pub fn Experiment.verdict(self, look: Size) -> Verdict {
@@ -197,6 +210,22 @@ pub fn Experiment.stop(edit self) {
 
   if @status() is not (:running | :stopped) { fail Refusal.not_running }
   @is_stopped = true
+}
+
+// Gives up the reward of a win that came from bad data. Its looks stay on record.
+pub fn Experiment.void(edit self) {
+  claim succeeds == ((old self).status() is :won | :voided)
+  claim if succeeds {
+    @status() == :voided and @cost() == (old self).cost() + old @reward
+  } else {
+    identical(self, old self)
+  }
+
+  claim @plan == old @plan and @outcomes == old @outcomes
+
+  if not @is_won() { fail Refusal.not_won }
+  @is_voided = true
+  @reward = 0
 }
 
 // Tests the counts against the stake of the look at index `look`. The same counts may be reported

@@ -69,6 +69,20 @@ test "a discovery earns back a share of the whole stake, rounded down" {
   expect tested.reward == reward and tested.cost() == stake - reward
 }
 
+test "a voided win costs its whole stake, and sending its look again earns nothing" {
+  seen = counts((100, 0), (100, 100))
+  var tested = planned([(100, 5_000), (200, 5_000)])
+  expect tested.void() fails :not_won
+  tested.report(0, seen)
+  won = copy tested
+  for _ in 0..2 {
+    tested.void()
+    tested.report(0, seen)
+    expect tested.status() == :voided and tested.outcomes == won.outcomes
+    expect tested.reward == 0 and tested.cost() == 10_000
+  }
+}
+
 test "a canceled experiment takes no results" {
   var tested = planned([(100, 5_000)])
   tested.cancel()

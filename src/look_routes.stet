@@ -52,7 +52,7 @@ pub fn view(team: Team, tested: Experiment, look: Size) -> VerdictView {
   claim if result.verdict == :no_win { tested.status() == :inconclusive }
 
   claim result.reward
-    == if result.verdict == :win {
+    == if result.verdict == :win and not tested.is_voided {
       tested.plan.sum(planned => planned.stake) * tested.reward_percent / 100
     } else {
       0

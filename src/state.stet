@@ -103,6 +103,8 @@ fn is_canceled(stored: Private<Experiment>?) -> Bool {
 
 fn is_stopped(stored: Private<Experiment>?) -> Bool { stored is some(row) and open(row).is_stopped }
 
+fn is_voided(stored: Private<Experiment>?) -> Bool { stored is some(row) and open(row).is_voided }
+
 fn result_count(stored: Private<Experiment>?) -> Int {
   if stored is some(row) { open(row).outcomes.size } else { 0 }
 }
@@ -130,6 +132,14 @@ fn stands_still(was: Private<Experiment>?, now: Private<Experiment>?) -> Bool {
   if not is_stopped(was) and not is_stopped(now) { return true }
   (earlier, later) = (open(was else return false), open(now else return false))
   later.is_stopped and later.outcomes == earlier.outcomes and later.cost() == earlier.cost()
+}
+
+// Whether an experiment that's voided, now or before, is left voided with the results that it had.
+// Its type says that it then has a win and no reward.
+fn stays_voided(was: Private<Experiment>?, now: Private<Experiment>?) -> Bool {
+  if not is_voided(was) and not is_voided(now) { return true }
+  (earlier, later) = (open(was else return false), open(now else return false))
+  later.is_voided and later.outcomes == earlier.outcomes
 }
 
 pub State is saved_state.Stored {
@@ -238,6 +248,18 @@ pub State is saved_state.Stored {
     still = experiments.all_changes(before.experiments, (_, was, now) => stands_still(was, now))
     kept_still = tx.keeps_rule("a stopped experiment stays as it was", still)
     proved require kept_still
+
+    voided_by_analyst = experiments.all_changes(before.experiments, (_, was, now) => {
+      is_analyst or is_voided(now) == is_voided(was)
+    })
+
+    kept_voided_by_analyst = tx.keeps_rule("only an analyst voids a win", voided_by_analyst)
+    proved require kept_voided_by_analyst
+
+    void_final =
+      experiments.all_changes(before.experiments, (_, was, now) => stays_voided(was, now))
+    kept_void_final = tx.keeps_rule("a voided experiment stays voided", void_final)
+    proved require kept_void_final
 
     // An honest request can break this one, so it has a message, which is sent with a 409.
     within_quota = experiments.all_changes(before.experiments, ((team, _), _, _) => {

@@ -189,6 +189,34 @@ test "a stopped experiment can't be resumed, or take another look" {
   expect broken_by_saving(stopped, "pipeline", under_way(2, is_stopped: true)) == rule
 }
 
+fn voided(stake: Int) -> Experiment {
+  var won = reported(stake, 10)
+  won.void()
+  won
+}
+
+test "only an analyst voids a win" {
+  won = reported(100, 10)
+  expect broken_by_saving(won, "analyst", voided(100)) == ""
+  expect broken_by_saving(won, each("manager", "pipeline", "rival", ""), voided(100))
+    == "only an analyst voids a win"
+}
+
+test "not even an analyst brings a voided win back" {
+  expect broken_by_saving(voided(100), "pipeline", voided(100)) == ""
+  expect broken_by_saving(voided(100), "analyst", reported(100, 10))
+    == "a voided experiment stays voided"
+}
+
+test "a voided win's reward is taken back in full, and only once" {
+  (was, wrong_total) = each((reported(100, 10), 50), (reported(100, 10), 99), (voided(100), 150))
+  var before = red_team()
+  before.set_experiment(was, was.cost())
+  expect broken_rule(before, "analyst", state => state.set_experiment(voided(100), 100)) == ""
+  expect broken_rule(before, "analyst", state => state.set_experiment(voided(100), wrong_total))
+    == "a team has spent what its experiments cost"
+}
+
 test "a team has at most 100,000 experiments" {
   var before = red_team()
   for i in 1..100_000 {
