@@ -31,6 +31,16 @@ pub fn writer_for(state: State, tx: Tx, team: Str) -> Viewer {
   admit(state, tx.user_id, tx.role, team)
 }
 
+// For an analyst's write whose refusal has to tell a member, with 403, from an outsider, with 404.
+pub fn analyst_for(state: State, tx: Tx, team: Str) -> Viewer {
+  viewer = writer_for(state, tx, team)
+  if tx.role < analyst_role {
+    fail error.forbidden("Only an analyst may do that.", code: "wrong_role")
+  }
+
+  viewer
+}
+
 pub fn Viewer.team_id(self) -> Str { @reader.owner }
 
 // An analyst can't stake or report either, unless they have that role in the team.

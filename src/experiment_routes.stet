@@ -1,4 +1,5 @@
-// The routes by which managers stake on experiments.
+// The routes by which managers stake on experiments, and analysts void their false wins.
+import error
 import json { Json }
 import server/http { Created, Reply, Request, Response, SignedIn }
 import server/saved_state { Tx }
@@ -16,6 +17,7 @@ pub fn add_routes(edit router: http.Router<Text>) {
   router.write("PUT /teams/:team/experiments/:id/looks", restake)
   router.write("POST /teams/:team/experiments/:id/cancel", cancel)
   router.write("POST /teams/:team/experiments/:id/stop", stop)
+  router.write("POST /teams/:team/experiments/:id/void", void)
 }
 
 pub data LookView { look: Int, visitors: Int, stake: Int, verdict: Verdict? }
@@ -163,5 +165,28 @@ pub fn end_early(edit state: State, tx: Tx, team: Str, id: Str) -> ExperimentVie
   var changed = access.experiment(state, manager, id)
   changed.stop() catch refusal { fail refusal.to_error() }
   books.update(edit state, manager, id, changed)
+  view(id, changed)
+}
+
+fn void(caller: SignedIn<Text>, request: Request, team: Str, id: Str) -> Response {
+  database.write(request, caller, (state, tx) => {
+    http.json_of(200, take_reward_back(edit state, tx, team, id))
+  })
+}
+
+pub fn take_reward_back(edit state: State, tx: Tx, team: Str, id: Str) -> ExperimentView {
+  analyst = access.analyst_for(state, tx, team)
+  var changed = access.experiment(state, analyst, id)
+
+  // The team may have staked its reward again, and a budget never goes below zero.
+  if changed.reward > access.team(state, analyst).budget.available() {
+    fail error.conflict(
+      "The team's budget doesn't cover the reward to take back. Raise its grant first.",
+      code: "over_budget",
+    )
+  }
+
+  changed.void() catch refusal { fail refusal.to_error() }
+  books.update(edit state, analyst, id, changed)
   view(id, changed)
 }

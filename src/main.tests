@@ -84,6 +84,8 @@ fn Crew.cancel(self, test_path: Str) -> Reply { @manager.post("{test_path}/cance
 
 fn Crew.stop(self, test_path: Str) -> Reply { @manager.post("{test_path}/stop", "") }
 
+fn Crew.void(self, test_path: Str) -> Reply { @analyst.post("{test_path}/void", "") }
+
 // Reports that 5% of the control's visitors bought, and `percent` of the variant's.
 fn Crew.report(self, test_path: Str, look: Int, percent: Int) -> Reply {
   seen = counts((1_000 * look, 50 * look), (1_000 * look, 10 * percent * look))
@@ -731,6 +733,168 @@ test "when a winning look races a stop, only one of them counts" {
   })
 }
 
+fn modest_crew(name: Str, reward_percent: Int = 50) -> Crew {
+  crew = new_crew(name, reward_percent)
+  crew.grant(200_000)
+  crew
+}
+
+fn Crew.report_win(self, test_path: Str) -> Reply {
+  @report_counts(test_path, 1, 10_000, (500, 580))
+}
+
+// Wins a stake of 40,000 at its only look, and returns the experiment's path.
+fn Crew.win(self) -> Text {
+  path = @stake_looks(`[{"visitors":10000,"stake":40000}]`)
+  expect @report_win(path).text_at("verdict") == "win"
+  path
+}
+
+// The experiment's status and reward, and the team's budget.
+fn Crew.standing(self, test_path: Str) -> (Text, Int, Int) {
+  shown = @manager.get(test_path)
+  (shown.text_at("status"), shown.int_at("reward"), @budget())
+}
+
+test "an analyst voids a win, and its reward is taken back once" {
+  with_server(() => {
+    red = modest_crew("red")
+    path = red.win()
+    expect red.standing(path) == ("won", 20_000, 180_000)
+
+    voided = red.void(path)
+    expect voided.status() == 200 and voided.text_at("status") == "voided"
+    expect voided.int_at("stake") == 40_000 and voided.int_at("reward") == 0
+    expect voided.text_at("looks.0.verdict") == "win"
+    for _ in 0..2 {
+      expect red.manager.get(path).body == voided.body
+      expect red.manager.get("{red.path}/experiments").json_at("items.0") == voided.body
+
+      again = red.void(path)
+      expect again.status() == 200 and again.body == voided.body
+      team = red.manager.get(red.path)
+      expect (team.int_at("granted"), team.int_at("spent"), team.int_at("budget"))
+        == (200_000, 40_000, 160_000)
+
+      power_loss()
+      start([])
+    }
+  })
+}
+
+test "a voided win's look stays on record, and earns nothing when it's sent again" {
+  with_server(() => {
+    red = modest_crew("red")
+    path = red.win()
+    _ = red.void(path)
+    for look in [red.manager.get("{path}/looks/1"), red.report_win(path)] {
+      expect look.json_at("counts") == json.encode(counts((10_000, 500), (10_000, 580)))
+      expect look.int_at("p_value") == 6_709 and look.text_at("verdict") == "win"
+      expect look.int_at("reward") == 0 and look.int_at("budget") == 160_000
+    }
+
+    expect is_conflict(red.report_counts(path, 1, 10_000, (500, 540)), "already_reported")
+    expect red.standing(path) == ("voided", 0, 160_000)
+  })
+}
+
+test "a winning report that's repeated under its key after a void earns nothing" {
+  with_server(() => {
+    red = new_crew("red")
+    keyed = Crew { ..red, pipeline: red.pipeline.with_header("idempotency-key", "first look") }
+    path = red.stake([40_000])
+    first = keyed.report(path, 1, 9)
+    _ = red.void(path)
+    expect keyed.report(path, 1, 9).body == first.body
+    expect red.standing(path) == ("voided", 0, 60_000)
+  })
+}
+
+test "a voided experiment is as finished as a won one" {
+  with_server(() => {
+    red = modest_crew("red", reward_percent: 99)
+    path = red.stake_looks(`[{"visitors":10000,"stake":10000},{"visitors":20000,"stake":30001}]`)
+    _ = red.report_win(path)
+    expect red.standing(path) == ("won", 39_600, 199_599)
+    expect red.void(path).status() == 200 and red.budget() == 159_999
+
+    expect is_conflict(red.report_counts(path, 2, 20_000, (1_000, 1_300)), "already_won")
+    expect is_conflict(red.cancel(path), "stake_locked")
+    expect is_conflict(red.restake(path, [5_000]), "stake_locked")
+    expect is_conflict(red.stop(path), "not_running")
+    expect is_conflict(red.forecast(path), "finished")
+    expect red.standing(path) == ("voided", 0, 159_999)
+  })
+}
+
+test "voiding one win leaves another" {
+  with_server(() => {
+    red = modest_crew("red")
+    (first, second) = (red.win(), red.win())
+    expect red.budget() == 160_000
+    expect red.void(first).status() == 200
+    expect red.standing(second) == ("won", 20_000, 140_000)
+  })
+}
+
+test "only a won experiment can be voided" {
+  with_server(() => {
+    red = modest_crew("red")
+    paths = [2, 2, 2, 1, 2].map(looks => red.stake(List.filled(looks, 5_000)))
+    for path in paths[1..4] { _ = red.report(path, 1, 5) }
+    _ = (red.stop(paths[2]), red.cancel(paths[4]))
+    for i, status in ["planned", "running", "stopped", "inconclusive", "canceled"] {
+      before = red.manager.get(paths[i])
+      expect before.text_at("status") == status and is_conflict(red.void(paths[i]), "not_won")
+      expect red.manager.get(paths[i]).body == before.body and red.budget() == 165_000
+    }
+
+    expect red.void("{red.path}/experiments/none").status() == 404
+  })
+}
+
+test "only an analyst voids a win, with or without a role in the team" {
+  with_server(() => {
+    (red, blue) = (modest_crew("red"), modest_crew("blue"))
+    path = red.win()
+    clients = [red.manager, red.pipeline, blue.manager, anonymous()]
+    expect clients.map(client => client.post("{path}/void", "").status()) == [403, 403, 404, 401]
+    expect red.void(path.replace(red.path, blue.path)).status() == 404
+    expect red.standing(path) == ("won", 20_000, 180_000)
+
+    membership = "{red.path}/members/{enter("/login", "ada").text_at("id")}"
+    expect red.analyst.put(membership, `{"role":"manager"}`).status() == 200
+    expect red.void(path).status() == 200
+    expect red.manager.post("{path}/void", "").status() == 403
+  })
+}
+
+test "a win whose reward was staked again is voided only once the budget covers it" {
+  with_server(() => {
+    red = modest_crew("red")
+    path = red.win()
+    _ = (red.stake([100_000]), red.stake([60_001]))
+    refused = red.void(path)
+    expect is_conflict(refused, "over_budget") and refused.contains("Raise its grant")
+    expect red.standing(path) == ("won", 20_000, 19_999)
+
+    red.grant(200_001)
+    for _ in 0..2 {
+      expect red.void(path).status() == 200 and red.standing(path) == ("voided", 0, 0)
+    }
+  })
+}
+
+test "a win that earned nothing can be voided on an empty budget" {
+  with_server(() => {
+    red = new_crew("red")
+    (path, _) = (red.stake([1]), red.stake([99_999]))
+    _ = red.report(path, 1, 50)
+    expect red.standing(path) == ("won", 0, 0)
+    expect red.void(path).status() == 200 and red.standing(path) == ("voided", 0, 0)
+  })
+}
+
 fn log_in(name: Str, password: Str) -> Reply {
   anonymous().post("/login", json.object().put("name", name).put("password", password).finish())
 }
@@ -1073,6 +1237,8 @@ fn set_up_customer(name: Str) -> Customer {
   _ = crew.restake(crew.stake([5_000]), [10_000, 30_000])
   won = crew.stake([10_000, 30_000])
   for (look, percent) in [(1, 6), (2, 9)] { _ = crew.report(won, look, percent) }
+  voided = crew.stake([1_000])
+  _ = (crew.report(voided, 1, 9), crew.void(voided))
   stopped = crew.stake([1_000, 1_000])
   _ = (crew.report(stopped, 1, 6), crew.stop(stopped))
   _ = (crew.forecast(crew.stake([1_000])), crew.design("looks=2"))
@@ -1084,6 +1250,7 @@ fn set_up_customer(name: Str) -> Customer {
       "POST /teams",
       "PUT /teams/:team/grant",
       "PUT DELETE /teams/:team/members/:member",
+      "POST /teams/:team/experiments/:id/void",
     ],
     refused: [
       (crew.pipeline, "POST /teams/:team/experiments"),
