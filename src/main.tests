@@ -895,6 +895,45 @@ test "a win that earned nothing can be voided on an empty budget" {
   })
 }
 
+test "a reward is taken back once, however many void it or report it at the same time" {
+  with_server(() => {
+    red = modest_crew("red")
+    path = red.win()
+    statuses = simulate(only: [], () => tasks.map_index(3, i => {
+      if i == 0 { red.report_win(path).status() } else { red.void(path).status() }
+    }))
+
+    expect statuses == [200, 200, 200] and red.standing(path) == ("voided", 0, 160_000)
+  })
+}
+
+test "when a void races a stake that needs its reward, only one of them counts" {
+  with_server(() => {
+    red = new_crew("red")
+    path = red.win()
+    statuses = simulate(only: [], () => tasks.map_index(2, i => {
+      if i == 0 { red.void(path).status() } else { red.try_stake([70_000]).status() }
+    }))
+
+    outcome = (statuses[0], statuses[1], red.standing(path))
+    expect outcome is (200, 409, ("voided", 0, 60_000)) | (409, 201, ("won", 20_000, 10_000))
+  })
+}
+
+test "whatever fails, a win and its reward go together, and a retry takes nothing more" {
+  with_server(() => {
+    red = modest_crew("red")
+    path = red.win()
+    reply = simulate(() => red.void(path))
+    start([])
+    standing = red.standing(path)
+    expect standing == ("voided", 0, 160_000)
+      or (standing == ("won", 20_000, 180_000) and reply.end is not :status(200))
+
+    expect red.void(path).status() == 200 and red.standing(path) == ("voided", 0, 160_000)
+  })
+}
+
 fn log_in(name: Str, password: Str) -> Reply {
   anonymous().post("/login", json.object().put("name", name).put("password", password).finish())
 }
@@ -1139,7 +1178,7 @@ fn Modeled.step(edit self, edit rng: random.Rng) -> Text {
   ]
   stakes = List.filled_by(pick(edit rng, [1, 2, 2, 2]), _ => min(pick(edit rng, amounts), 500_000))
   which = max(@paths.size - 1 - rng.below(2), 0)
-  (expected, reply) = match if @paths.is_empty() { 0 } else { rng.below(12) } {
+  (expected, reply) = match if @paths.is_empty() { 0 } else { rng.below(13) } {
     0 | 1 => (@ledger.stake(stakes), @crew.try_stake(stakes))
     2 => (@ledger.restake(which, stakes), @crew.restake(@paths[which], stakes))
     3 => (@ledger.cancel(which), @crew.cancel(@paths[which]))
@@ -1150,6 +1189,7 @@ fn Modeled.step(edit self, edit rng: random.Rng) -> Text {
       (@ledger.grant(granted), @crew.analyst.put("{@crew.path}/grant", body))
     }
     5 => (@ledger.stop(which), @crew.stop(@paths[which]))
+    6 => (@ledger.void(which), @crew.void(@paths[which]))
     else => {
       due = min(@ledger.trials[which].seen.size + 1, 2)
       (look, showing) = (pick(edit rng, [1, 2, due, due]), pick(edit rng, Showing.all))
@@ -1222,7 +1262,7 @@ test "a long run against the model meets each of its refusals" {
   with_server(() => {
     expect play_against_model(1, 600).keys().sorted().join(" ").trim()
       == "already_reported already_spent already_won bad_request canceled counts_fell not_found "
-        + "not_running out_of_order over_budget stake_locked stopped"
+        + "not_running not_won out_of_order over_budget stake_locked stopped"
   })
 }
 
@@ -1281,7 +1321,9 @@ test "no route tells an outsider that we've staked" {
     (red, joined) = (new_crew("red"), as_user("sam").with_login(enter("/join", "sam")))
     sam = joined.with_login(change_password(joined, "sam password", "sam password"))
     staked = worlds.secretly(owner: red.manager, outsiders: [sam], () => red.try_stake([1_000]))
-    _ = sam.post("{red.path}/experiments/{staked.text_at("id")}/stop", "")
+    for action in ["stop", "void"] {
+      _ = sam.post("{red.path}/experiments/{staked.text_at("id")}/{action}", "")
+    }
   })
 }
 
@@ -1319,20 +1361,30 @@ fn Crew.all_told(self, other_path: Str, id: Str) -> List<Text> {
       replies.push(@manager.get(asked))
     }
 
-    replies.push(@forecast(path))
+    replies.extend([@forecast(path), @manager.post("{path}/void", "")])
     replies.extend([@restake(path, [1]), @cancel(path), @stop(path), @report(path, 1, 6)])
   }
 
   told + replies.map(reply => "{reply.status()} {reply.body}")
 }
 
-type Deed = restake | peek | win | cancel | stop | spend_the_rest | get_a_grant | get_a_member
+type Deed =
+  | restake
+  | peek
+  | win
+  | void
+  | cancel
+  | stop
+  | spend_the_rest
+  | get_a_grant
+  | get_a_member
 
 fn Crew.carry_out(self, deed: Deed, test_path: Str) -> Reply {
   match deed {
     :restake => @restake(test_path, [10_000, 30_000])
     :peek => @report(test_path, 1, 6)
     :win => @report(test_path, 2, 9)
+    :void => @void(test_path)
     :cancel => @cancel(@stake([5_000]))
     :stop => {
       hopeless = @stake([1_000, 1_000])

@@ -14,6 +14,7 @@ pub data Trial {
   seen: List<Showing> = [],
   is_canceled: Bool = false,
   is_stopped: Bool = false,
+  is_voided: Bool = false,
 }
 
 pub fn Trial.verdict(self, at: Int) -> Text {
@@ -24,6 +25,7 @@ pub fn Trial.verdict(self, at: Int) -> Text {
 pub fn Trial.status(self) -> Text {
   if @is_canceled { return "canceled" }
   if @is_stopped { return "stopped" }
+  if @is_voided { return "voided" }
   if @seen.is_empty() { return "planned" }
   match @verdict(@seen.size - 1) {
     "win" => "won"
@@ -78,6 +80,13 @@ pub fn Ledger.stop(edit self, which: Int) -> Text {
   ""
 }
 
+pub fn Ledger.void(edit self, which: Int) -> Text {
+  if @trials[which].status() is not ("won" | "voided") { return "not_won" }
+  if @budget() - @reward(@trials[which]) < 0 { return "over_budget" }
+  @trials[which].is_voided = true
+  ""
+}
+
 pub fn Ledger.report(edit self, which: Int, look: Int, showing: Showing) -> Text {
   edit trial = @trials[which]
   if look > trial.stakes.size { return "not_found" }
@@ -87,7 +96,7 @@ pub fn Ledger.report(edit self, which: Int, look: Int, showing: Showing) -> Text
 
   if trial.is_canceled { return "canceled" }
   if trial.is_stopped { return "stopped" }
-  if trial.status() == "won" { return "already_won" }
+  if trial.status() is "won" | "voided" { return "already_won" }
   if look > trial.seen.size + 1 { return "out_of_order" }
   if look == 2 and 2 * showing.percent < trial.seen[0].percent { return "counts_fell" }
   trial.seen.push(showing)
