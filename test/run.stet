@@ -79,5 +79,11 @@ fn main() {
     panic("the win is wrong or lost")
   }
 
+  _ = analyst.request("/teams/{team}/experiments/{id}/void", web.Request { method: "POST" })
+  voided = manager.get_json<Verdict>("/teams/{team}/experiments/{id}/looks/100")
+  if voided != Verdict { ..last, reward: 0, budget: 999_999_900_000 } {
+    panic("voiding didn't take back just the reward")
+  }
+
   if exec.stop(server, :term, 10s) is not :exited(0) { panic("the server didn't stop cleanly") }
 }
