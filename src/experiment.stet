@@ -215,12 +215,8 @@ pub fn Experiment.stop(edit self) {
 // Gives up the reward of a win that came from bad data. Its looks stay on record.
 pub fn Experiment.void(edit self) {
   claim succeeds == ((old self).status() is :won | :voided)
-  claim if succeeds {
-    @status() == :voided and @cost() == (old self).cost() + old @reward
-  } else {
-    identical(self, old self)
-  }
-
+  claim if succeeds { @status() == :voided } else { identical(self, old self) }
+  claim @cost() == (old self).cost() + old @reward
   claim @plan == old @plan and @outcomes == old @outcomes
 
   if not @is_won() { fail Refusal.not_won }
@@ -243,6 +239,9 @@ pub fn Experiment.report(edit self, look: Size, counts: Counts) {
         @outcomes.size == look + 1 and @outcomes[look].p_value == counts.p_value()
       }
   }
+
+  // No report voids a win, or earns a voided one's reward again.
+  claim if old @is_voided { identical(self, old self) } else { not @is_voided }
 
   // A new look was paid for with the stake, so all that it can move is the reward.
   claim if succeeds and look >= old @outcomes.size { @cost() == (old self).cost() - @reward }

@@ -311,6 +311,16 @@ pub fn kept_from_stop(state: State, secret: Secret, tx: Tx, team: Str, id: Str) 
   )
 }
 
+pub fn kept_from_void(state: State, secret: Secret, tx: Tx, team: Str, id: Str) -> ProofOnly<Bool> {
+  claim result
+
+  secret.survives_write(
+    state,
+    tx,
+    (edit now) => experiment_routes.take_reward_back(edit now, tx, team, id),
+  )
+}
+
 pub fn kept_from_report(
   state: State,
   secret: Secret,

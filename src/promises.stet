@@ -125,6 +125,33 @@ pub fn stopping(edit state: State, tx: Tx, team: Str, id: Str) -> ExperimentView
   experiment_routes.end_early(edit state, tx, team, id)
 }
 
+pub fn voiding(edit state: State, tx: Tx, team: Str, id: Str) -> ExperimentView {
+  spec is_analyst = tx.role >= analyst_role and (old state).team(team) is not none
+  claim if (old state).experiment(team, id) is some(was) and was.status() is :won | :voided {
+    taken_back = if was.is_voided { 0 } else { was.reward }
+    succeeds == (is_analyst and taken_back <= budget_of(old state, team))
+      and if succeeds {
+        budget_of(state, team) == budget_of(old state, team) - taken_back
+      }
+  } else {
+    fails
+  }
+
+  // A void is never paid for by a larger grant.
+  claim state.team(team)?.budget.granted == (old state).team(team)?.budget.granted
+  claim if succeeds {
+    (old state).experiment(team, id) is some(was)
+      and state.experiment(team, id) is some(saved)
+      and saved.status() == :voided
+      and saved.reward == 0
+      and saved.plan == was.plan
+      and saved.outcomes == was.outcomes
+      and result == experiment_routes.view(id, saved)
+  }
+
+  experiment_routes.take_reward_back(edit state, tx, team, id)
+}
+
 pub fn reporting(edit state: State, tx: Tx, team: Str, id: Str, look: LookNumber, counts: Counts) {
   spec is_pipeline = has_role(old state, tx, team, :pipeline)
   claim if (old state).experiment(team, id) is none { fails }
