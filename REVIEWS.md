@@ -1,5 +1,28 @@
 # Reviews
 
+## 2027-01-07, of 1ad5b5c
+A second review of the same code, which looked where the one below didn't. **I found no new bug.** That review's forecast bug and its five questions are still open.
+
+### For the owner to decide
+1. **A full team takes about three times the memory that NOTES.md gives.** It says about 300 MB, and the storage limits were settled on that figure. It holds for 100,000 plans of 100 looks with no results, which took 314 MB. Made under `idempotency-key`s, which last a day, they took 1,070 MB. With every look reported and no keys, 66,832 of them took 572 MB after a restart, so 100,000 would take about 850 MB.
+2. **`/healthz` says `ok` while every write fails.** With the data folder replaced under the running server, each new stake got 503, and `/healthz` still gave 200 twelve seconds later. It did so too with no room on disk, when logins and reports got 507. Nothing was lost, but a monitor wouldn't notice.
+3. **One count that's too high strands an experiment.** Stake 10000 on 5000 visitors and 30000 on 10000, and report look 1 with 50000 variant visitors in place of 5000. The correction gets `already_reported`, and the true look 2, which would have won, gets `counts_fell`. All 40000 stays spent. That's as NOTES.md says.
+4. **Removing an analyst leaves any other account of theirs working.** Ada joined as `ada-2` and made that a team's pipeline. After `REMOVE_ANALYST` shut her out, `ada-2` reported a win. Her roles are meant to stay, but no route shows who gave a role or which teams an account is in. So after a leak, someone has to read every team's members, where `max` with a Cyrillic "а" is an allowed name that looks like `max`.
+5. **With no room on disk, a leaked password can't be changed.** `PUT /password` and `POST /logout` got 507, and the old token went on working. An analyst could still dismiss the member.
+6. **Three of another team's paths get 403, where NOTES.md says 404:** changing its grant, and giving or taking a role. A team that doesn't exist gets the same 403, so an outsider learns nothing.
+
+### What I tried, on the built server
+- **The largest team.** Of 100,100 stakes from 64 callers, just those that fit under 100,000 were taken. At the limit, reporting, changing, canceling, stopping and voiding still worked. Its pages had every experiment in order and added up to `spent`, before and after a kill, and the restart took under 5 seconds. I stopped reporting all of a team's looks after 25 minutes, two thirds of the way.
+- **No room.** Memory filled under `STET_MEMORY`, and a limit on file size standing in for a full disk. Refused writes changed nothing, and writes worked again once the disk had room.
+- **Data files** replaced while in use, missing, or with a bit flipped, and SIGTERM while 12 callers wrote. It refused the write or the start, or had every stake that it had acknowledged.
+- **Going back a release.** The one before voiding starts until a win is voided, and then refuses and leaves the data whole. A key from before the upgrade still gets its first reply.
+- **A write whose body was held back** while the password changed, the session ended or the role changed. Each was refused.
+- **Keys** under another team or caller, and through a kill, a new password and a dismissal. Also, on a simulated clock, a key's day and a session's 30 days.
+- **Forecasts of running experiments,** with up to 10 looks to come and arms up to 50 times apart, against every likely outcome in a separate program. Of some 14,000 that the promise covers, the worst missed by 4828. Of 28,000 where one arm starts far ahead, it was 7092. Of 54,000 with few new buyers, where README.md says it may be rough, it was 92817. Single looks of 1 to 14 visitors, with ties, all agreed to within 50.
+- **Some 440,000 random estimates** against the real test's power. No lift was found less than 64% of the time, or less than 77% with over 16 visitors.
+- **200 of the slowest designs at once.** All were answered within about 5 seconds, and a stake and a report sent meanwhile took 20 ms.
+- README.md's examples, as they're written.
+
 ## 2027-01-07, of 5069067
 One bug, a minor one in forecasts. I found nothing wrong with budgets, verdicts, voiding or access.
 
