@@ -5,8 +5,8 @@ import tasks
 import server/access_test { Customer }
 import server/request_search
 import server/scenarios {
-  Reply, TestClient, anonymous, as_user, count_writes_containing, kill, power_loss, run_command,
-  send_sigterm, start,
+  HostProcess, Reply, TestClient, anonymous, as_user, count_writes_containing, kill, power_loss,
+  run_command, send_sigterm, start, start_command,
 }
 import server/two_worlds
 import ./helpers { counts }
@@ -1138,6 +1138,58 @@ test "a start fails, and changes nothing, if the name to remove isn't an analyst
     start([])
     expect token_status(manager) == 200 and token_status(red.analyst) == 200
     expect enter("/join", "bea").status() == 200
+  })
+}
+
+fn makes_team(client: TestClient) -> Int {
+  client.post("/teams", `{"name":"Checkout","granted":1000000}`).status()
+}
+
+// Unlike `start`, this doesn't expect the server to serve. An empty setting counts as not set.
+fn launch(leaver: Str, name: Str, password: Str) -> HostProcess {
+  start_command("REMOVE_ANALYST='{leaver}' ANALYST_NAME='{name}' ANALYST_PASSWORD='{password}'")
+}
+
+test "a start that can't add the new analyst says why, and adds and removes nobody" {
+  with_server(() => {
+    red = new_crew("red")
+    _ = appoint(red.analyst, red.path, "max", "manager")
+    stranger = as_user("bea").with_login(enter("/join", "bea"))
+    send_sigterm()
+    for (leaver, name, password, why) in [
+      ("ada", "bea", "another password", "already has the name bea"),
+      ("ada", "MAX", "another password", "already has the name MAX"),
+      ("ada", "cy", "short", "ANALYST_PASSWORD: it has to be 8 to"),
+      ("ada", "cy", "", "ANALYST_PASSWORD: it isn't set"),
+      ("", "bea", "another password", "already has the name bea"),
+    ] {
+      started = launch(leaver, name, password)
+      expect started.wait_for_exit(1m) == some(2) and started.stderr().contains(why)
+    }
+
+    start(["ANALYST_NAME=", "ANALYST_PASSWORD="])
+    expect makes_team(red.analyst) == 201 and makes_team(stranger) == 403
+    expect enter("/join", "cy").status() == 200
+  })
+}
+
+test "a present or removed analyst's name starts the service, whatever the password" {
+  with_server(() => {
+    ada = log_in_analyst()
+    replacing: List<Text> = [
+      "REMOVE_ANALYST=ada",
+      "ANALYST_NAME=cy",
+      "ANALYST_PASSWORD=another password",
+    ]
+    start(replacing)
+    cy = as_user("cy").with_login(log_in("cy", "another password"))
+    for variables in [replacing, ["ANALYST_NAME=cy", "ANALYST_PASSWORD="], ["ANALYST_NAME=ada"]] {
+      start(variables)
+      expect is_shut_out(ada, "ada") and makes_team(cy) == 201
+    }
+
+    start(["REMOVE_ANALYST=cy", "ANALYST_NAME=", "ANALYST_PASSWORD="])
+    expect token_status(ada) == 401 and token_status(cy) == 401
   })
 }
 
