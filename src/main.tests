@@ -6,7 +6,7 @@ import server/access_test { Customer }
 import server/request_search
 import server/scenarios {
   HostProcess, Reply, TestClient, anonymous, as_user, count_writes_containing, kill, power_loss,
-  run_command, send_sigterm, start, start_command,
+  run_command, close, listen_at, send_sigterm, set_disk_fault, start, start_command,
 }
 import server/two_worlds
 import ./helpers { counts }
@@ -1190,6 +1190,97 @@ test "a present or removed analyst's name starts the service, whatever the passw
 
     start(["REMOVE_ANALYST=cy", "ANALYST_NAME=", "ANALYST_PASSWORD="])
     expect token_status(ada) == 401 and token_status(cy) == 401
+  })
+}
+
+type Rank = nobody | member | analyst | removed
+
+// What the account with this name is, going by what it can do. Every test password is tried.
+fn rank_of(name: Str) -> Rank {
+  for password in ["{name} password", "another password", "short", "password123"] {
+    login = log_in(name, password)
+    if login.status() == 403 { return :removed }
+    if login.status() == 200 {
+      return if makes_team(as_user(name).with_login(login)) == 201 { :analyst } else { :member }
+    }
+  }
+
+  :nobody
+}
+
+// Returns each name's rank after a start with these settings, or none if it should be refused.
+fn ranks_after(before: Map<Text, Rank>, leaver: Str, name: Str, password: Str) -> Map<Text, Rank>? {
+  var after = copy before
+  if leaver != "" {
+    if before.get(leaver.lower_ascii()) is not some(:analyst | :removed) { return none }
+    after[leaver.lower_ascii()] = :removed
+  }
+
+  match before.get(name.lower_ascii()) {
+    some(:analyst | :removed) => {}
+    some(:nobody) if password == "another password" => after[name.lower_ascii()] = :analyst
+    none if name == "" => {}
+    else => return none
+  }
+
+  after
+}
+
+test "a start does all that its settings ask, or is refused and does none of it" {
+  set_time_limit(120s)
+  var rng = random.new(each(0..12))
+  with_server(() => {
+    _ = (enter("/join", "bea"), enter("/join", "bea@example.com"))
+    accounts: List<Text> = ["ada", "bea", "bea@example.com", "cy", "dee@example.com"]
+    var ranks = Map.of(accounts, name => (name, rank_of(name)))
+    for _ in 0..6 {
+      leaver = pick(edit rng, ["", "", "ada", "ada", "ADA", "bea", "cy", "dee@example.com"])
+      name = pick(edit rng, accounts + ["", "ADA", "Bea", "cy", "Cy", " cy", "c\u{7}y"])
+      password =
+        pick(edit rng, ["another password", "another password", "", "short", "password123"])
+      expected = ranks_after(ranks, leaver, name, password)
+
+      send_sigterm()
+      started = launch(leaver, name, password)
+      if expected is some(changed) {
+        expect started.wait_for_exit(1m) is none
+        started.signal(:term)
+        expect started.wait_for_exit(1m) == some(0)
+        ranks = changed
+      } else {
+        expect started.wait_for_exit(1m) == some(2) and started.stderr().contains("error: ")
+      }
+
+      start(["ANALYST_NAME="])
+      for account, rank in ranks { expect rank_of(account) == rank }
+    }
+  })
+}
+
+test "a start that can't save the new analyst, or can't listen, adds and removes nobody" {
+  with_server(() => {
+    send_sigterm()
+    is_port_taken = each(false, true)
+    if is_port_taken { listen_at("squatter", scenarios.port) } else { set_disk_fault(:full) }
+    exit_code = launch("ada", "cy", "cy password").wait_for_exit(1m)
+    expect exit_code == some(if is_port_taken { 1 } else { 2 })
+
+    if is_port_taken { close("squatter") } else { set_disk_fault(:ok) }
+    start(["ANALYST_NAME="])
+    expect (rank_of("ada"), rank_of("cy")) is (:analyst, :nobody)
+  })
+}
+
+test "whatever fails, an analyst is replaced whole or not at all" {
+  with_server(() => {
+    send_sigterm()
+    simulate(() => {
+      started = launch("ada", "cy", "cy password")
+      if started.wait_for_exit(1s) is none { started.signal(:kill) }
+    })
+
+    start(["ANALYST_NAME="])
+    expect (rank_of("ada"), rank_of("cy")) is (:analyst, :nobody) | (:removed, :analyst)
   })
 }
 
