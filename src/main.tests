@@ -672,6 +672,41 @@ test "a design is for the team and analysts, and needs a goal that makes sense" 
   })
 }
 
+fn is_refused(reply: Reply, code: Str, field: Str) -> Bool {
+  reply.status() == 400 and reply.text_at("error") == code and reply.text_at("field") == field
+}
+
+test "a query name that a route doesn't take is refused" {
+  with_server(() => {
+    red = rich_crew("red")
+    estimate = "{red.path}/estimate?visitors=10000&baseline=50000"
+    for (path, name) in [
+      ("{red.path}/design?{usual_rates}&looks=3&stak=50000", "stak"),
+      ("{estimate}&power=900000", "power"),
+      ("{estimate}&Stake=4000&x=1", "Stake"),
+      ("{red.stake([5_000])}/forecast?{usual_rates}&stake=3", "stake"),
+      ("/teams?limt=1", "limt"),
+      ("{red.path}/members?limt=1", "limt"),
+      ("{red.path}/experiments?limt=1", "limt"),
+    ] {
+      expect is_refused(red.manager.get(path), "unknown_name", name)
+      expect anonymous().get(path).status() == 401
+    }
+  })
+}
+
+test "a known name may be empty, and a route that takes no query ignores one" {
+  with_server(() => {
+    red = rich_crew("red")
+    estimate = "{red.path}/estimate?visitors=10000&baseline=50000"
+    expect red.manager.get("{estimate}&stake=4000").int_at("detectable_lift") == 11_433
+    unstaked = red.manager.get("{estimate}&stake=")
+    expect unstaked.int_at("stake") == 100_000 and unstaked.int_at("detectable_lift") == 6_853
+    expect red.manager.get("{red.path}/members?limit=1&from=").int_at("items.size") == 1
+    expect red.manager.get("{red.path}?x=1").status() == 200
+  })
+}
+
 test "a stopped experiment keeps its results and its stake, and takes no more looks" {
   with_server(() => {
     red = rich_crew("red")
