@@ -707,6 +707,104 @@ test "a known name may be empty, and a route that takes no query ignores one" {
   })
 }
 
+// A route that takes a query, with a good value for each of its names.
+data Asking { path: Text, needed: List<Text>, optional: List<Text> }
+
+fn Crew.all_askings(self) -> List<Asking> {
+  rates: List<Text> = ["baseline=50000", "lift=5000"]
+  lists = ["/teams", "{@path}/members", "{@path}/experiments"].map(path => {
+    Asking { path, needed: [], optional: ["limit=1", "from="] }
+  })
+
+  lists + [
+    Asking {
+      path: "{@path}/estimate",
+      needed: ["visitors=10000", "baseline=50000"],
+      optional: ["stake=4000"],
+    },
+    Asking {
+      path: "{@path}/design",
+      needed: rates + ["looks=2"],
+      optional: ["power=900000", "stake=4000"],
+    },
+    Asking { path: "{@stake([5_000])}/forecast", needed: rates, optional: [] },
+  ]
+}
+
+fn name_in(pair: Str) -> Text { pair.cut('=').0 }
+
+// Any route's name, as it is or with a slip in it.
+fn any_query_name(edit rng: random.Rng, askings: [Asking]) -> Text {
+  name = name_in(pick(edit rng, askings.flat_map(asking => asking.needed + asking.optional)))
+  at = rng.below(name.size)
+  (head, tail) = (name[..at], name[at + 1..])
+  match rng.below(4) {
+    0 => name
+    1 => "{head}{tail}"
+    2 => "{head}{name[at..at + 1].upper_ascii()}{tail}"
+    else => "{name}{pick(edit rng, ["s", "[]", ".x", " ", "&", "=", "%"])}"
+  }
+}
+
+test "a query is answered just when its route takes every name in it" {
+  var rng = random.new(each(0..4))
+  with_server(() => {
+    red = rich_crew("red")
+    askings = red.all_askings()
+    for _ in 0..100 {
+      asking = pick(edit rng, askings)
+      known = (asking.needed + asking.optional).map(pair => name_in(pair))
+      var pairs = asking.needed + asking.optional.filter(_ => rng.below(2) == 0)
+      for _ in 0..rng.below(3) {
+        name = any_query_name(edit rng, askings)
+        if known.has(name) { continue }
+        pairs.push("{name.percent_encode()}{pick(edit rng, ["=1", "=", "", "=%zz"])}")
+      }
+
+      rng.shuffle(edit pairs)
+      names = pairs.map(pair => name_in(pair).percent_decode() else panic("it was encoded"))
+
+      // An escaped letter is the same letter, and a stray & isn't a name.
+      query = if rng.below(2) == 0 { pairs.join("&") } else { pairs.join("&&").replace("s", "%73") }
+      reply = red.manager.get("{asking.path}?{query}")
+      if names.first_where(name => not known.has(name)) is some(unknown) {
+        expect is_refused(reply, "unknown_name", unknown)
+      } else {
+        expect reply.status() == 200
+      }
+    }
+  })
+}
+
+test "an unknown name is refused in a query just as it is in a body" {
+  with_server(() => {
+    analyst = log_in_analyst()
+    for name in ["x", "", "a b", "Größe", "a\nb\u{1b}[2J", "x".repeat(500)] {
+      body = json.object().put("name", "Checkout").put("granted", 1).put(name, 1).finish()
+      refused = analyst.get("/teams?{name.percent_encode()}=1")
+      expect refused.status() == 400 and refused.body == analyst.post("/teams", body).body
+    }
+  })
+}
+
+test "any known name with an empty value counts as left out" {
+  with_server(() => {
+    red = rich_crew("red")
+    for asking in red.all_askings() {
+      for name in (asking.needed + asking.optional).map(pair => name_in(pair)) {
+        others = asking.needed.filter(pair => name_in(pair) != name)
+        without = red.manager.get("{asking.path}?{others.join("&")}")
+        empty = red.manager.get("{asking.path}?{(others + ["{name}="]).join("&")}")
+        if others == asking.needed {
+          expect empty.status() == 200 and empty.body == without.body
+        } else {
+          expect is_refused(empty, "bad_request", name) and is_refused(without, "bad_request", name)
+        }
+      }
+    }
+  })
+}
+
 test "a stopped experiment keeps its results and its stake, and takes no more looks" {
   with_server(() => {
     red = rich_crew("red")
