@@ -20,6 +20,7 @@
 14. Only an analyst voids a win, and a voided experiment stays voided.
 15. A voided win's reward is taken back once, and is never earned again.
 16. A start that's refused adds and removes no analyst.
+17. No estimate, design, forecast or list is answered while ignoring a name in its query.
 
 ## Other rules
 - A discovery earns back a share of its experiment's whole stake, rounded down: half, unless the analyst picks 1% to 99% when making the team. A false alarm is rewarded like any win, and even a lucky team needs a new grant in the end.
@@ -54,6 +55,7 @@
 - A removed analyst's tokens get 401, and they can't log in. Their name stays taken, even for `ANALYST_NAME`, and the teams, grants and roles that they set stay. The last analyst may be removed.
 - `REMOVE_ANALYST` has to name someone who was an analyst before that start, present or removed. Otherwise the service says so and exits with a failure, having added and removed nobody. An empty value counts as not set.
 - A start exits with 2 if `ANALYST_NAME` is new and can't be added: someone else has that name, whatever its capitals, the name isn't allowed, the password is missing or isn't allowed, or it can't be saved. A present or removed analyst's name starts the service, whatever the password. A start that can't listen exits with 1, and changes no analyst either.
+- The first query name that an estimate, a design, a forecast or a list doesn't take gets 400 `unknown_name`, even with no value. Capitals count. A bad value is refused first, and the caller's role in the team is looked at afterward. A known name with an empty value counts as left out. Other routes ignore their query.
 - An `idempotency-key` lasts a day, and a retry after that is a new request. Once someone is dismissed from any team, a retry of any of their earlier writes gets 409 `already_done`.
 - A session lasts 30 days, so a pipeline has to log in again, and a 21st session ends the one that was least recently used. Accounts, teams and experiments are never deleted.
 - Sizes: a name has 1 to 200 characters, an arm up to a billion visitors, and an experiment up to 100 looks, which stake at least 1 each and at most 100000 in all. A team has up to 100,000 experiments and a grant of up to 10^12. A page has up to 200 items.

@@ -66,7 +66,7 @@ pub fn Viewer.page<V: Copy + Owned, Item: Owned>(
     rows.plan.rows.get(key) is none or key.0 == @reader.owner
   }
 
-  rows.page(wanted.from, wanted.limit, (key, row) => to_item(key, row))
+  rows.page(wanted.from, wanted.size(), (key, row) => to_item(key, row))
 }
 
 pub fn team(state: State, viewer: Viewer) -> Team {

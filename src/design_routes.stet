@@ -8,6 +8,7 @@ import ./estimate_routes { is_affordable, largest_stake, NewStake }
 import ./evidence { Chance, million }
 import ./experiment { Proposal }
 import ./forecast { Rates }
+import ./queries
 import ./state { database, State }
 
 pub fn add_routes(edit router: http.Router<Text>) { router.read("GET /teams/:team/design", show) }
@@ -19,7 +20,7 @@ pub data Goal is http.Query {
   baseline: Chance,
   lift: Lift,
   looks: LookCount,
-  power: Power = 800_000,
+  power: Power?,
   stake: NewStake?,
 } where baseline + lift <= million, "baseline and lift can't add up to more than 1000000"
 
@@ -34,6 +35,7 @@ pub data Design {
 Design is Json { writes_null = true }
 
 fn show(caller: SignedIn<Text>, request: Request, team: Str, goal: Goal) -> Design {
+  queries.refuse_unknown(request, goal)
   database.read(request, state => answer(state, caller, team, goal))
 }
 
@@ -41,7 +43,7 @@ pub fn answer(state: State, caller: SignedIn<Text>, team: Str, goal: Goal) -> De
   funds = access.team(state, access.viewer_for(state, caller, team)).budget
   stake = goal.stake else largest_stake(funds)
   rates = Rates { baseline: goal.baseline, lift: goal.lift }
-  found = design.suggest(goal.looks, stake, rates, goal.power)
+  found = design.suggest(goal.looks, stake, rates, goal.power else 800_000)
   Design {
     stake,
     is_affordable: is_affordable(funds, stake),

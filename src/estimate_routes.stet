@@ -7,6 +7,7 @@ import ./budget { Budget }
 import ./evidence { Chance, Counts, million, Visitors }
 import ./experiment { max_stake }
 import ./power
+import ./queries
 import ./state { database, State }
 
 pub fn add_routes(edit router: http.Router<Text>) { router.read("GET /teams/:team/estimate", show) }
@@ -60,6 +61,7 @@ pub type NewStake = Int where 1 <= it <= max_stake
 pub data Question is http.Query { visitors: Visitors, baseline: Chance, stake: NewStake? }
 
 fn show(caller: SignedIn<Text>, request: Request, team: Str, question: Question) -> Estimate {
+  queries.refuse_unknown(request, question)
   database.read(request, state => answer(state, caller, team, question))
 }
 

@@ -8,6 +8,7 @@ import ./access
 import ./books
 import ./experiment { Experiment, Name, plan_of, Proposal, Status, Verdict }
 import ./paging { Listing, Wanted }
+import ./queries
 import ./state { database, State }
 
 pub fn add_routes(edit router: http.Router<Text>) {
@@ -91,6 +92,7 @@ fn list(
   team: Str,
   wanted: Wanted,
 ) -> Listing<ExperimentView> {
+  queries.refuse_unknown(request, wanted)
   database.read(request, state => read_page(state, caller, team, wanted))
 }
 

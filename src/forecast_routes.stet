@@ -4,6 +4,7 @@ import server/http { Request, SignedIn }
 import server/verbs { Verbs }
 import ./access
 import ./forecast { Forecast, Rates }
+import ./queries
 import ./state { database, State }
 
 pub fn add_routes(edit router: http.Router<Text>) {
@@ -11,6 +12,7 @@ pub fn add_routes(edit router: http.Router<Text>) {
 }
 
 fn show(caller: SignedIn<Text>, request: Request, team: Str, id: Str, rates: Rates) -> Forecast {
+  queries.refuse_unknown(request, rates)
   database.read(request, state => answer(state, caller, team, id, rates))
 }
 

@@ -16,14 +16,17 @@ import server/store
 import ./access
 import ./accounts
 import ./analysts
-import ./design_routes
-import ./estimate_routes
+import ./design_routes { Goal }
+import ./estimate_routes { Question }
 import ./experiment_routes
+import ./forecast { Rates }
 import ./forecast_routes
 import ./look_routes
 import ./member_routes
+import ./paging { Wanted }
 import ./privacy
 import ./promises
+import ./queries { refuse_unknown }
 import ./state { analyst_role, database }
 import ./team_routes
 
@@ -40,6 +43,14 @@ claim never uses store.Iter.page except [access.Viewer.page, access.visible_team
 // has just lost their role, and they'd take what was saved for lost.
 claim before saved_state.Database.read(_, _, _) inside http.run_route {
   saved_state.Database.write never called
+}
+
+// No route reads the data for one of these queries until it has checked the names in it.
+claim before saved_state.Database.read(_, _, _) inside http.run_route {
+  (if http.has_read<Wanted> called { refuse_unknown<Wanted> returned _ })
+    and (if http.has_read<Question> called { refuse_unknown<Question> returned _ })
+    and (if http.has_read<Goal> called { refuse_unknown<Goal> returned _ })
+    and (if http.has_read<Rates> called { refuse_unknown<Rates> returned _ })
 }
 
 fn add_routes(edit router: http.Router<Text>) {

@@ -6,6 +6,7 @@ import server/store
 import server/verbs { Verbs }
 import ./access
 import ./paging { Listing, Wanted }
+import ./queries
 import ./state { database, Role, State }
 
 pub fn add_routes(edit router: http.Router<Text>) {
@@ -22,6 +23,7 @@ fn list(
   team: Str,
   wanted: Wanted,
 ) -> Listing<MemberView> {
+  queries.refuse_unknown(request, wanted)
   page = database.read(request, state => read_page(state, caller, team, wanted))
   accounts = database.members()
   items = page.items.map(((id, role)) => {

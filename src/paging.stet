@@ -4,7 +4,15 @@ import server/http
 
 type PageSize = Int where 1 <= it <= 200
 
-pub data Wanted is http.Query { from: Text = "", limit: PageSize = 50 }
+// `limit` is optional, and has no default, so that an empty value counts as left out.
+pub data Wanted is http.Query { from: Text = "", limit: PageSize? }
+
+pub fn Wanted.size(self) -> PageSize {
+  // Without this, the proof of `listing_experiments` runs out of search.
+  claim result == (@limit else 50)
+
+  @limit else 50
+}
 
 // `next` is the `from` of the following page, or null after the last.
 pub data Listing<T> { items: List<T>, next: Text? }

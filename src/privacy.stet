@@ -241,7 +241,7 @@ pub fn listing_experiments(
       _, from, limit, _, _,
     ) returned page {
       from == wanted.from
-        and limit == wanted.limit
+        and limit == wanted.size()
         and result.items == page.items
         and result.next == page.next
     }

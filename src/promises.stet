@@ -266,8 +266,9 @@ pub fn designing(state: State, caller: SignedIn<Text>, team: Str, goal: Goal) ->
   }
 
   spec rates = Rates { baseline: goal.baseline, lift: goal.lift }
+  spec power = goal.power else 800_000
   claim if succeeds {
-    result.looks == design.suggest(goal.looks, result.stake, rates, goal.power)?.looks
+    result.looks == design.suggest(goal.looks, result.stake, rates, power)?.looks
   }
 
   // With `staking`, this says that a manager can stake an affordable plan, for exactly its `stake`.
@@ -277,7 +278,7 @@ pub fn designing(state: State, caller: SignedIn<Text>, team: Str, goal: Goal) ->
       and looks.sum(look => look.stake) == result.stake
       and result.chance == some(expected.chance)
       and result.expected_visitors == some(expected.expected_visitors)
-      and expected.chance >= goal.power
+      and expected.chance >= power
   }
 
   design_routes.answer(state, caller, team, goal)

@@ -9,6 +9,7 @@ import ./access
 import ./paging { Listing, Wanted }
 import ./budget { Budget, Millionths }
 import ./experiment { Name, RewardPercent }
+import ./queries
 import ./state { database, State, Team }
 
 pub fn add_routes(edit router: http.Router<Text>) {
@@ -60,11 +61,12 @@ fn create(analyst: Staff<Text>, request: Request, new: NewTeam) -> Response {
 }
 
 fn list(caller: SignedIn<Text>, request: Request, wanted: Wanted) -> Listing<TeamView> {
+  queries.refuse_unknown(request, wanted)
   database.read(request, state => read_page(state, caller, wanted))
 }
 
 pub fn read_page(state: State, caller: SignedIn<Text>, wanted: Wanted) -> Listing<TeamView> {
-  ids = access.visible_teams(state, caller, wanted.from, wanted.limit)
+  ids = access.visible_teams(state, caller, wanted.from, wanted.size())
   Listing { items: ids.items.map(id => read_one(state, caller, id)), next: ids.next }
 }
 
