@@ -548,6 +548,32 @@ test "after a late look, a forecast knows the next verdicts but doesn't give the
   })
 }
 
+// Stakes looks that are one visitor apart, from a million on.
+fn Crew.stake_close_looks(self, stakes: [Int]) -> Text {
+  planned = List.filled_by(stakes.size, i => {
+    json.object().put("visitors", 1_000_000 + i).put("stake", stakes[i]).finish()
+  })
+
+  @stake_looks("[{planned.join(",")}]")
+}
+
+test "a forecast of a hundred close looks with uneven stakes is near the real test's" {
+  with_server(() => {
+    red = rich_crew("red")
+    uneven = red.stake_close_looks(List.filled_by(100, i => [600, 100][i % 2]))
+    expect is_about_chance(red.forecast(uneven, "baseline=100&lift=50").int_at("chance"), 449_338)
+    expect is_about_chance(
+      red.forecast(uneven, "baseline=50000&lift=1000").int_at("chance"),
+      497_500,
+    )
+
+    peeks = List.filled_by(99, i => [400, 200][i % 2])
+    shown = red.forecast(red.stake_close_looks(peeks + [20_000]), "baseline=100&lift=50")
+    chances = List.filled_by(100, i => shown.int_at("looks.{i}.chance"))
+    expect is_about_chance(chances[99], 451_982) and chances.sum() == shown.int_at("chance")
+  })
+}
+
 const bad_rates: List<Text> = [
   "",
   "baseline=50000",
