@@ -76,8 +76,12 @@ fn pick(edit rng: random.Rng, choices: [Int]) -> Int { choices[rng.below(choices
 
 // A close race, in which each arm expects `buyers` new buyers and non-buyers or more by the first
 // look. Later ones may follow after a single visitor, and the arms may start out unequal.
-fn close_race(edit rng: random.Rng, buyers: Int) -> Case {
-  baseline = pick(edit rng, [10_000, 100_000, 450_000, 500_000, 900_000])
+fn close_race(
+  edit rng: random.Rng,
+  buyers: Int,
+  baselines: [Int] = [10_000, 100_000, 450_000, 500_000, 900_000],
+) -> Case {
+  baseline = pick(edit rng, baselines)
   unit = buyers * million / min(baseline, million - baseline)
   reported = pick(edit rng, [0, 0, unit / 10, unit, 5 * unit])
   deviations = F64(baseline) * F64(million - baseline) * 2.0 / F64(unit + reported)
@@ -119,6 +123,32 @@ test "so is each of a hundred looks', however close together they come" {
   looks = List.filled_by(100, i => (250 + i * step, 1_000))
   case = Case { looks, baseline: 500_000, lift: 100_000 }
   expect case.error_from(case.real_chances()) < 10_000.0
+}
+
+// A close race with dozens of looks, which may be far less than a purchase apart. Their stakes go
+// up and down, and the last may be much the largest.
+fn crowded_race(edit rng: random.Rng) -> Case {
+  var case = close_race(edit rng, 100, [100, 1_000, 50_000, 500_000, 999_000])
+  per_purchase = million / min(case.baseline, million - case.baseline)
+  (count, widest_gap) = (pick(edit rng, [40, 99]), 1 + per_purchase / pick(edit rng, [1, 10, 100]))
+  var visitors = case.looks[0].0
+  case.looks.clear()
+  for _ in 1..count {
+    case.looks.push((visitors, pick(edit rng, [1, 100, 200, 400, 800])))
+    visitors += 1 + rng.below(widest_gap)
+  }
+
+  case.looks.push((visitors, pick(edit rng, [400, 20_000])))
+  case
+}
+
+test "so is each chance of many close looks, whatever their stakes" {
+  set_time_limit(120s)
+  var rng = random.new(each(0..8))
+  for _ in 0..2 {
+    case = crowded_race(edit rng)
+    expect case.error_from(case.real_chances()) < 10_000.0
+  }
 }
 
 // For experiments that are too large to follow every outcome. It draws the new buyers of many.
