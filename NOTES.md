@@ -21,6 +21,7 @@
 15. A voided win's reward is taken back once, and is never earned again.
 16. A start that's refused adds and removes no analyst.
 17. No estimate, design, forecast or list is answered while ignoring a name in its query.
+18. Where a forecast's accuracy is promised, each chance and their total are within 20000 of the real test's.
 
 ## Other rules
 - A discovery earns back a share of its experiment's whole stake, rounded down: half, unless the analyst picks 1% to 99% when making the team. A false alarm is rewarded like any win, and even a lucky team needs a new grant in the end.
@@ -42,7 +43,7 @@
 - Voiding takes the whole reward out of the budget, or gets 409 `over_budget` if the budget is less than that. The stake stays spent and locked, and the grant stays as it is.
 - A `voided` experiment's `reward` reads 0, and so does its winning look's, whose verdict is still `win`. Otherwise it's treated as a won one: a new look gets `already_won`, a stop `not_running` and a forecast `finished`.
 - A forecast is only for a `planned` or `running` experiment. It starts from the last reported counts, and at each look an arm that's short grows to just the planned visitors. A look that needs no new visitors is judged as its report would be, and one that even the best result couldn't win has a chance of 0.
-- A forecast's chances are each within 20000 of the real test's, if by every look each arm expects 100 buyers and 100 non-buyers more than were last reported. They add up to exactly its `chance`, and `expected_visitors` is worked out from them as they're shown.
+- A forecast's accuracy is promised if by every look each arm expects 100 buyers and 100 non-buyers more than were last reported. Its looks' chances always add up to exactly its `chance`, and `expected_visitors` is worked out from them as they're shown.
 - A design gives each look a stake of 1, and shares the rest by the squares of the looks' numbers, rounded down, with what's left going to the last. Look n comes at n steps of visitors. The step reaches `power` where one visitor fewer wouldn't, but needn't be the smallest of all that do. There's no plan if the stake is less than the number of looks, or if the largest step that fits in a billion visitors falls short of `power`.
 - A design's `stake` and `is_affordable` are as in an estimate, even when there's no plan. So with an empty budget and no `stake`, they're 0 and false.
 - Counts are running totals and can't fall. `purchases` counts visitors who bought, so it's at most `visitors`.
