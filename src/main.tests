@@ -836,6 +836,22 @@ test "any known name with an empty value counts as left out" {
   })
 }
 
+test "a lift that would take the rate past 100% is refused in plain words" {
+  with_server(() => {
+    red = rich_crew("red")
+    path = red.stake([5_000])
+    (over, within) = ("baseline=900000&lift=100001", "baseline=900000&lift=100000")
+    for refused in [red.design("looks=3", over), red.forecast(path, over)] {
+      expect is_refused(refused, "bad_request", "lift")
+      expect refused.text_at("message")
+        == "lift: baseline and lift can't add up to more than 1000000"
+    }
+
+    expect red.design("looks=3", within).status() == 200
+    expect red.forecast(path, within).status() == 200
+  })
+}
+
 test "a stopped experiment keeps its results and its stake, and takes no more looks" {
   with_server(() => {
     red = rich_crew("red")
