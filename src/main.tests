@@ -836,6 +836,29 @@ test "any known name with an empty value counts as left out" {
   })
 }
 
+test "whatever a query's values, a refusal says which of its names to change" {
+  var rng = random.new(each(0..4))
+  values: List<Text> = ["", "x", "-1", "0", "1", "2", "600000", "999999", "1000000", "1000001"]
+  with_server(() => {
+    red = rich_crew("red")
+    askings = red.all_askings()
+    for _ in 0..150 {
+      asking = pick(edit rng, askings)
+      good = asking.needed + asking.optional
+      pairs = good.map(pair => {
+        if rng.below(2) == 0 or pair == "from=" { return pair }
+        "{name_in(pair)}={pick(edit rng, values)}"
+      })
+
+      reply = red.manager.get("{asking.path}?{pairs.join("&")}")
+      if reply.status() == 200 { continue }
+      field = reply.text_at("field")
+      expect is_refused(reply, "bad_request", field) and good.any(pair => name_in(pair) == field)
+      expect reply.text_at("message").starts_with("{field}: ")
+    }
+  })
+}
+
 test "a lift that would take the rate past 100% is refused in plain words" {
   with_server(() => {
     red = rich_crew("red")
