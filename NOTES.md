@@ -42,6 +42,7 @@
 - Only a `won` experiment can be voided, and any other gets 409 `not_won`. Voiding it again is harmless, even on an empty budget. An analyst needs no role in the team to do it. Any other member gets 403, and an outsider 404.
 - Voiding takes the whole reward out of the budget, or gets 409 `over_budget` if the budget is less than that. The stake stays spent and locked, and the grant stays as it is.
 - A `voided` experiment's `reward` reads 0, and so does its winning look's, whose verdict is still `win`. Otherwise it's treated as a won one: a new look gets `already_won`, a stop `not_running` and a forecast `finished`.
+- A design or a forecast whose `baseline` and `lift` add up to over 1000000 gets 400 with `field` `lift`, and the message gives that limit.
 - A forecast is only for a `planned` or `running` experiment. It starts from the last reported counts, and at each look an arm that's short grows to just the planned visitors. A look that needs no new visitors is judged as its report would be, and one that even the best result couldn't win has a chance of 0.
 - A forecast's accuracy is promised if by every look each arm expects 100 buyers and 100 non-buyers more than were last reported. Its looks' chances always add up to exactly its `chance`, and `expected_visitors` is worked out from them as they're shown.
 - A design gives each look a stake of 1, and shares the rest by the squares of the looks' numbers, rounded down, with what's left going to the last. Look n comes at n steps of visitors. The step reaches `power` where one visitor fewer wouldn't, but needn't be the smallest of all that do. There's no plan if the stake is less than the number of looks, or if the largest step that fits in a billion visitors falls short of `power`.
@@ -56,7 +57,7 @@
 - A removed analyst's tokens get 401, and they can't log in. Their name stays taken, even for `ANALYST_NAME`, and the teams, grants and roles that they set stay. The last analyst may be removed.
 - `REMOVE_ANALYST` has to name someone who was an analyst before that start, present or removed. Otherwise the service says so and exits with a failure, having added and removed nobody. An empty value counts as not set.
 - A start exits with 2 if `ANALYST_NAME` is new and can't be added: someone else has that name, whatever its capitals, the name isn't allowed, the password is missing or isn't allowed, or it can't be saved. A present or removed analyst's name starts the service, whatever the password. A start that can't listen exits with 1, and changes no analyst either.
-- The first query name that an estimate, a design, a forecast or a list doesn't take gets 400 `unknown_name`, even with no value. Capitals count. A bad value is refused first, and the caller's role in the team is looked at afterward. A known name with an empty value counts as left out. Other routes ignore their query.
+- The first query name that an estimate, a design, a forecast or a list doesn't take gets 400 `unknown_name`, even with no value. Capitals count. An outsider gets that 400 too, whether or not the team exists. A known name with an empty value counts as left out. Other routes ignore their query.
 - An `idempotency-key` lasts a day, and a retry after that is a new request. Once someone is dismissed from any team, a retry of any of their earlier writes gets 409 `already_done`.
 - A session lasts 30 days, so a pipeline has to log in again, and a 21st session ends the one that was least recently used. Accounts, teams and experiments are never deleted.
 - Sizes: a name has 1 to 200 characters, an arm up to a billion visitors, and an experiment up to 100 looks, which stake at least 1 each and at most 100000 in all. A team has up to 100,000 experiments and a grant of up to 10^12. A page has up to 200 items.

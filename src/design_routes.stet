@@ -7,7 +7,7 @@ import ./design { LookCount }
 import ./estimate_routes { is_affordable, largest_stake, NewStake }
 import ./evidence { Chance, million }
 import ./experiment { Proposal }
-import ./forecast { Rates }
+import ./forecast { checked_rates }
 import ./queries
 import ./state { database, State }
 
@@ -22,7 +22,7 @@ pub data Goal is http.Query {
   looks: LookCount,
   power: Power?,
   stake: NewStake?,
-} where baseline + lift <= million, "baseline and lift can't add up to more than 1000000"
+}
 
 pub data Design {
   stake: Int,
@@ -40,9 +40,9 @@ fn show(caller: SignedIn<Text>, request: Request, team: Str, goal: Goal) -> Desi
 }
 
 pub fn answer(state: State, caller: SignedIn<Text>, team: Str, goal: Goal) -> Design {
+  rates = checked_rates(goal.baseline, goal.lift)
   funds = access.team(state, access.viewer_for(state, caller, team)).budget
   stake = goal.stake else largest_stake(funds)
-  rates = Rates { baseline: goal.baseline, lift: goal.lift }
   found = design.suggest(goal.looks, stake, rates, goal.power else 800_000)
   Design {
     stake,

@@ -3,7 +3,8 @@ import error
 import server/http { Request, SignedIn }
 import server/verbs { Verbs }
 import ./access
-import ./forecast { Forecast, Rates }
+import ./evidence { Chance }
+import ./forecast { checked_rates, Forecast }
 import ./queries
 import ./state { database, State }
 
@@ -11,12 +12,15 @@ pub fn add_routes(edit router: http.Router<Text>) {
   router.read("GET /teams/:team/experiments/:id/forecast", show)
 }
 
-fn show(caller: SignedIn<Text>, request: Request, team: Str, id: Str, rates: Rates) -> Forecast {
-  queries.refuse_unknown(request, rates)
-  database.read(request, state => answer(state, caller, team, id, rates))
+pub data Guess is http.Query { baseline: Chance, lift: Chance }
+
+fn show(caller: SignedIn<Text>, request: Request, team: Str, id: Str, guess: Guess) -> Forecast {
+  queries.refuse_unknown(request, guess)
+  database.read(request, state => answer(state, caller, team, id, guess))
 }
 
-pub fn answer(state: State, caller: SignedIn<Text>, team: Str, id: Str, rates: Rates) -> Forecast {
+pub fn answer(state: State, caller: SignedIn<Text>, team: Str, id: Str, guess: Guess) -> Forecast {
+  rates = checked_rates(guess.baseline, guess.lift)
   tested = access.experiment(state, access.viewer_for(state, caller, team), id)
   if tested.status() is not (:planned | :running) {
     fail error.conflict("The experiment has finished.", code: "finished")

@@ -19,8 +19,7 @@ import ./analysts
 import ./design_routes { Goal }
 import ./estimate_routes { Question }
 import ./experiment_routes
-import ./forecast { Rates }
-import ./forecast_routes
+import ./forecast_routes { Guess }
 import ./look_routes
 import ./member_routes
 import ./paging { Wanted }
@@ -50,7 +49,7 @@ claim before saved_state.Database.read(_, _, _) inside http.run_route {
   (if http.has_read<Wanted> called { refuse_unknown<Wanted> returned _ })
     and (if http.has_read<Question> called { refuse_unknown<Question> returned _ })
     and (if http.has_read<Goal> called { refuse_unknown<Goal> returned _ })
-    and (if http.has_read<Rates> called { refuse_unknown<Rates> returned _ })
+    and (if http.has_read<Guess> called { refuse_unknown<Guess> returned _ })
 }
 
 fn add_routes(edit router: http.Router<Text>) {

@@ -11,8 +11,7 @@ import ./estimate_routes { Question }
 import ./evidence { Counts }
 import ./experiment { Experiment, Proposal }
 import ./experiment_routes { ExperimentView, NewExperiment }
-import ./forecast { Rates }
-import ./forecast_routes
+import ./forecast_routes { Guess }
 import ./look_routes { LookNumber }
 import ./member_routes
 import ./paging { Listing, Wanted }
@@ -173,14 +172,14 @@ pub fn kept_from_forecast(
   caller: SignedIn<Text>,
   team: Str,
   id: Str,
-  rates: Rates,
+  guess: Guess,
 ) -> ProofOnly<Bool> {
   claim result
 
   secret.survives_read(
     edit state,
     caller,
-    now => forecast_routes.answer(now, caller, team, id, rates),
+    now => forecast_routes.answer(now, caller, team, id, guess),
   )
 }
 

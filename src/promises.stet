@@ -13,7 +13,7 @@ import ./evidence { Counts }
 import ./experiment { plan_of, Proposal }
 import ./experiment_routes { ExperimentView, NewExperiment }
 import ./forecast { Forecast, Rates }
-import ./forecast_routes
+import ./forecast_routes { Guess }
 import ./look_routes { LookNumber, VerdictView }
 import ./state { analyst_role, Role, State }
 import ./team_routes { TeamView }
@@ -244,36 +244,38 @@ pub fn forecasting(
   caller: SignedIn<Text>,
   team: Str,
   id: Str,
-  rates: Rates,
+  guess: Guess,
 ) -> Forecast {
   claim succeeds
     == (may_see(state, caller, team)
       and state.experiment(team, id) is some(saved)
-      and saved.status() is :planned | :running)
+      and saved.status() is :planned | :running
+      and guess.baseline + guess.lift <= 1_000_000)
   claim if succeeds {
+    rates = Rates { baseline: guess.baseline, lift: guess.lift }
     state.experiment(team, id) is some(saved)
       and result == forecast.of(saved.plan, saved.outcomes, rates)
   }
 
-  forecast_routes.answer(state, caller, team, id, rates)
+  forecast_routes.answer(state, caller, team, id, guess)
 }
 
 pub fn designing(state: State, caller: SignedIn<Text>, team: Str, goal: Goal) -> Design {
-  claim succeeds == may_see(state, caller, team)
+  claim succeeds == (may_see(state, caller, team) and goal.baseline + goal.lift <= 1_000_000)
   claim if succeeds {
     result.stake == (goal.stake else min(budget_of(state, team), 100_000))
       and result.is_affordable == (1 <= result.stake <= budget_of(state, team))
   }
 
-  spec rates = Rates { baseline: goal.baseline, lift: goal.lift }
   spec power = goal.power else 800_000
   claim if succeeds {
+    rates = Rates { baseline: goal.baseline, lift: goal.lift }
     result.looks == design.suggest(goal.looks, result.stake, rates, power)?.looks
   }
 
   // With `staking`, this says that a manager can stake an affordable plan, for exactly its `stake`.
   claim if succeeds and result.looks is some(looks) {
-    expected = forecast.of(plan_of(looks), [], rates)
+    expected = forecast.of(plan_of(looks), [], Rates { baseline: goal.baseline, lift: goal.lift })
     looks.size == goal.looks
       and looks.sum(look => look.stake) == result.stake
       and result.chance == some(expected.chance)
