@@ -185,6 +185,34 @@ test "a plan that makes no sense is refused, and so is anyone but a manager" {
   })
 }
 
+// Asks for a team and an experiment with this name. If it's fit, both are made and keep it as it
+// is. Otherwise both are refused, and nothing is made or spent.
+fn Crew.expect_naming(self, name: Str, is_fit: Bool) {
+  lists: List<Text> = ["/teams", "{@path}/experiments"]
+  before = lists.map(list => @analyst.get(list).body)
+  replies = [
+    @analyst.post(lists[0], json.object().put("name", name).put("granted", 1).finish()),
+    @manager.post(lists[1], new_experiment(name, [1])),
+  ]
+
+  for i, reply in replies {
+    if is_fit {
+      expect @analyst.get("{lists[i]}/{reply.text_at("id")}").text_at("name") == name
+    } else {
+      expect is_refused(reply, "bad_request", "name") and @analyst.get(lists[i]).body == before[i]
+    }
+  }
+}
+
+test "a new name can't be blank or have a control character, and any other is kept as it is" {
+  with_server(() => {
+    red = new_crew("red")
+    for name in [" ", "\u{a0}", "a\nb", "a\u{0}b", "\u{1b}[2J"] { red.expect_naming(name, false) }
+    expect red.budget() == 100_000
+    for name in [" a ", "Größe 🙂"] { red.expect_naming(name, true) }
+  })
+}
+
 test "managers who stake at the same time can't overdraw the budget" {
   with_server(() => {
     red = new_crew("red")
