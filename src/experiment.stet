@@ -6,6 +6,12 @@ import ./evidence { Chance, Counts, million, Visitors }
 
 pub type Name = Text where 1 <= it.char_count() <= 200, "must have 1 to 200 characters"
 
+// Whether a person could see this name, and print it safely.
+pub fn is_legible(name: Str) -> Bool {
+  not name.chars.all(c => c.is_space())
+    and not name.chars.any(c => c is '\u{0}'..='\u{1f}' | '\u{7f}'..='\u{9f}')
+}
+
 // The most that can be newly staked on one experiment. A false alarm is rewarded like any win, so
 // larger stakes would buy more false alarms than were granted.
 pub const max_stake = 100_000

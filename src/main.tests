@@ -213,6 +213,47 @@ test "a new name can't be blank or have a control character, and any other is ke
   })
 }
 
+test "a name is taken just when it has more than white space, and no control character" {
+  var rng = random.new(each(0..4))
+  spaces: List<Text> = [" ", "\u{a0}", "\u{1680}", "\u{2003}", "\u{2028}", "\u{202f}", "\u{3000}"]
+  controls: List<Text> = [
+    "\u{0}",
+    "\t",
+    "\n",
+    "\r",
+    "\u{1f}",
+    "\u{7f}",
+    "\u{80}",
+    "\u{85}",
+    "\u{9f}",
+  ]
+  others: List<Text> = [
+    "!",
+    "~",
+    "\u{a1}",
+    "\u{ad}",
+    "e\u{301}",
+    "\u{200b}",
+    "\u{202e}",
+    "\u{feff}",
+    "🙂",
+  ]
+  with_server(() => {
+    red = new_crew("red")
+    for _ in 0..40 {
+      parts = List.filled_by(rng.below(4), _ => pick(edit rng, pick(edit rng, [
+        spaces,
+        spaces,
+        controls,
+        others,
+        others,
+      ])))
+      is_fit = parts.any(part => others.has(part)) and not parts.any(part => controls.has(part))
+      red.expect_naming(parts.join(""), is_fit)
+    }
+  })
+}
+
 test "managers who stake at the same time can't overdraw the budget" {
   with_server(() => {
     red = new_crew("red")

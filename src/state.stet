@@ -3,7 +3,7 @@ import server/private_rows { Private }
 import server/saved_state { Tx }
 import server/store
 import ./budget { Budget }
-import ./experiment { Experiment, max_stake, Name, RewardPercent }
+import ./experiment { Experiment, is_legible, max_stake, Name, RewardPercent }
 
 // The account role of analysts, who oversee every team. Everyone else has role 0.
 pub const analyst_role = 1
@@ -96,6 +96,13 @@ fn has_team_percent(
   if was is some(earlier) { return percent == open(earlier).reward_percent }
   percent == open(team else return false).reward_percent
 }
+
+// A name that was saved before there was this rule may stay as it is.
+fn is_fit_name(was: Str?, now: Str?) -> Bool { now == was or is_legible(now else return true) }
+
+fn team_name(stored: Private<Team>?) -> Str? { open(try stored).name }
+
+fn experiment_name(stored: Private<Experiment>?) -> Str? { open(try stored).name }
 
 fn is_canceled(stored: Private<Experiment>?) -> Bool {
   stored is some(row) and open(row).is_canceled
@@ -260,6 +267,17 @@ pub State is saved_state.Stored {
       experiments.all_changes(before.experiments, (_, was, now) => stays_voided(was, now))
     kept_void_final = tx.keeps_rule("a voided experiment stays voided", void_final)
     proved require kept_void_final
+
+    legible = teams.all_changes(
+      before.teams,
+      (_, was, now) => is_fit_name(team_name(was), team_name(now)),
+    )
+      and experiments.all_changes(before.experiments, (_, was, now) => {
+        is_fit_name(experiment_name(was), experiment_name(now))
+      })
+
+    kept_legible = tx.keeps_rule("a new name is legible", legible)
+    proved require kept_legible
 
     // An honest request can break this one, so it has a message, which is sent with a 409.
     within_quota = experiments.all_changes(before.experiments, ((team, _), _, _) => {

@@ -217,6 +217,24 @@ test "a voided win's reward is taken back in full, and only once" {
     == "a team has spent what its experiments cost"
 }
 
+fn State.set_name(edit self, name: Name) {
+  team = Team { name, budget: Budget { granted: 1_000 }, reward_percent: 50 }
+  @teams.put("red", Private("red", team))
+}
+
+test "a new name is legible, and one that's already saved may stay" {
+  (name, rule) = (each(" ", "a\nb"), "a new name is legible")
+  expect broken_rule(State {}, "analyst", state => state.set_name(name)) == rule
+  expect broken_rule(red_team(), "analyst", state => state.set_name(name)) == rule
+  var before = State {}
+  before.set_name(name)
+  expect broken_rule(before, "analyst", state => state.set_name(name)) == ""
+
+  named = Experiment(name, staked(200).plan, 50)
+  expect broken_by_saving(none, "manager", named) == rule
+  expect broken_by_saving(Experiment(name, staked(100).plan, 50), "manager", named) == ""
+}
+
 test "a team has at most 100,000 experiments" {
   var before = red_team()
   for i in 1..100_000 {
