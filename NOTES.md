@@ -60,4 +60,5 @@
 - The first query name that an estimate, a design, a forecast or a list doesn't take gets 400 `unknown_name`, even with no value. Capitals count. An outsider gets that 400 too, whether or not the team exists. A known name with an empty value counts as left out. Other routes ignore their query.
 - An `idempotency-key` lasts a day, and a retry after that is a new request. Once someone is dismissed from any team, a retry of any of their earlier writes gets 409 `already_done`.
 - A session lasts 30 days, so a pipeline has to log in again, and a 21st session ends the one that was least recently used. Accounts, teams and experiments are never deleted.
+- A new team's or experiment's name gets 400 with `field` `name` if it's all white space, as Unicode defines that, or has a control character (U+0000 to U+001F, or U+007F to U+009F). So does a retry, under its `idempotency-key`, of such a name that was once accepted. Any other name is kept just as it's sent, even one made of zero-width characters. A name that's already saved stays, and nothing can be renamed.
 - Sizes: a name has 1 to 200 characters, an arm up to a billion visitors, and an experiment up to 100 looks, which stake at least 1 each and at most 100000 in all. A team has up to 100,000 experiments and a grant of up to 10^12. A page has up to 200 items.

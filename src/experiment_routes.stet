@@ -6,7 +6,7 @@ import server/saved_state { Tx }
 import server/verbs { Verbs }
 import ./access
 import ./books
-import ./experiment { Experiment, Name, plan_of, Proposal, Status, Verdict }
+import ./experiment { Experiment, NewName, plan_of, Proposal, Status, Verdict }
 import ./paging { Listing, Wanted }
 import ./queries
 import ./state { database, State }
@@ -63,7 +63,7 @@ pub fn view(id: Str, shown: Experiment) -> ExperimentView {
   }
 }
 
-pub data NewExperiment is Json { name: Name, looks: Proposal }
+pub data NewExperiment is Json { name: NewName, looks: Proposal }
 
 fn create(caller: SignedIn<Text>, request: Request, team: Str, new: NewExperiment) -> Response {
   database.write(request, caller, (state, tx) => {

@@ -8,7 +8,7 @@ import server/verbs { Verbs }
 import ./access
 import ./paging { Listing, Wanted }
 import ./budget { Budget, Millionths }
-import ./experiment { Name, RewardPercent }
+import ./experiment { NewName, RewardPercent }
 import ./queries
 import ./state { database, State, Team }
 
@@ -44,7 +44,7 @@ pub fn view(id: Str, team: Team) -> TeamView {
   }
 }
 
-data NewTeam is Json { name: Name, granted: Millionths, reward_percent: RewardPercent = 50 }
+data NewTeam is Json { name: NewName, granted: Millionths, reward_percent: RewardPercent = 50 }
 
 fn create(analyst: Staff<Text>, request: Request, new: NewTeam) -> Response {
   database.write(request, analyst, (state, tx) => {
