@@ -153,6 +153,25 @@ test "an analyst sets a team's total grant, and it survives a crash" {
   })
 }
 
+test "an outsider who tries to change a grant or a role gets 403, whether or not the team exists" {
+  with_server(() => {
+    (red, blue) = (new_crew("red"), new_crew("blue"))
+    member = enter("/login", "red-manager").text_at("id")
+    [real, made_up] = [red.path[..], "/teams/none"].map(team => {
+      replies = [
+        blue.manager.put("{team}/grant", `{"granted":900000}`),
+        blue.manager.put("{team}/members/{member}", `{"role":"pipeline"}`),
+        blue.manager.delete("{team}/members/{member}"),
+      ]
+
+      expect replies.all(reply => reply.status() == 403)
+      replies.map(reply => reply.body)
+    }) else panic("there are two")
+
+    expect real == made_up
+  })
+}
+
 test "a stake comes out of the budget at once, and can't be more than is left" {
   with_server(() => {
     red = new_crew("red")
