@@ -56,7 +56,7 @@ None.
 - Changing a password takes the old one, and a wrong one gets 403. It ends every session of that account, begins a new one, and leaves the account's roles. The new one may be one that they've had before, and earlier tokens stay dead even so. A forgotten password can't be reset, and `ANALYST_PASSWORD` doesn't reset an analyst's.
 - A removed analyst's tokens get 401, and they can't log in. Their name stays taken, even for `ANALYST_NAME`, and the teams, grants and roles that they set stay. The last analyst may be removed.
 - `REMOVE_ANALYST` has to name someone who was an analyst before that start, present or removed. Otherwise the service says so and exits with a failure, having added and removed nobody. An empty value counts as not set.
-- A start exits with 2 if `ANALYST_NAME` is new and can't be added: someone else has that name, whatever its capitals, the name isn't allowed, the password is missing or isn't allowed, or it can't be saved. A present or removed analyst's name starts the service, whatever the password. A start that can't listen exits with 1, and changes no analyst either.
+- A start exits with 2 if `ANALYST_NAME` is new and can't be added: someone else has that name, whatever its capitals, the name isn't allowed, the password is missing or isn't allowed, or it can't be saved. A present or removed analyst's name starts the service, whatever the password. A start that can't listen exits with 1, and changes no analyst either. A crash or a disk error while a start is saving may leave its change made or not, but never half of a replacement.
 - The first query name that an estimate, a design, a forecast or a list doesn't take gets 400 `unknown_name`, even with no value. Capitals count. An outsider gets that 400 too, whether or not the team exists. A known name with an empty value counts as left out. Other routes ignore their query.
 - An `idempotency-key` lasts a day, and a retry after that is a new request. Once someone is dismissed from any team, a retry of any of their earlier writes gets 409 `already_done`.
 - `/healthz` says only that the service is answering. It can say `ok` while nothing can be saved, as when the disk is full.
