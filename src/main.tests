@@ -11,90 +11,21 @@ import server/scenarios {
 import server/two_worlds
 import ./helpers { counts }
 import ./model { Ledger, Showing }
+import ./scenes/crew {
+  Crew, appoint, bad_rates, change_password, experiment_json, join, log_in, looks_json, new_account,
+  new_crew, new_session, token_status, usual_rates,
+}
+import ./scenes/replies { is_about_chance, is_about_visitors, is_conflict, is_refused }
 
 with scenarios
 
-fn with_server(scene: fn()) {
+pub fn with_server(scene: fn()) {
   scenarios.run(main, settings: ["ANALYST_NAME=ada", "ANALYST_PASSWORD=ada password"], scene)
-}
-
-fn enter(path: Str, name: Str) -> Reply {
-  anonymous().post(path, "name={name}&password={name}+password", :form)
-}
-
-fn log_in_analyst() -> TestClient { as_user("ada").with_login(enter("/login", "ada")) }
-
-// Signs someone up and gives them a role. Returns their client and their membership's path.
-fn appoint(analyst: TestClient, team_path: Str, name: Str, role: Str) -> (TestClient, Text) {
-  joined = enter("/join", name)
-  path = "{team_path}/members/{joined.text_at("id")}"
-  expect analyst.put(path, json.object().put("role", role).finish()).status() == 200
-  (as_user(name).with_login(joined), path)
-}
-
-data Crew { name: Text, path: Text, analyst: TestClient, manager: TestClient, pipeline: TestClient }
-
-// Makes a team that has a budget of 100,000, a manager and a pipeline.
-fn new_crew(name: Str, reward_percent: Int = 50) -> Crew {
-  analyst = log_in_analyst()
-  fields = json.object().put("name", name).put("granted", 100_000)
-  team = analyst.post("/teams", fields.put("reward_percent", reward_percent).finish())
-  path = "/teams/{team.text_at("id")}"
-  (manager, _) = appoint(analyst, path, "{name}-manager", "manager")
-  (pipeline, _) = appoint(analyst, path, "{name}-pipeline", "pipeline")
-  Crew { name, path, analyst, manager, pipeline }
-}
-
-fn Crew.budget(self) -> Int { @manager.get(@path).int_at("budget") }
-
-fn Crew.grant(self, granted: Int) {
-  expect @analyst.put("{@path}/grant", json.object().put("granted", granted).finish()).status()
-    == 200
-}
-
-fn looks_by_step(step: Int, stakes: [Int]) -> Text {
-  planned = List.filled_by(stakes.size, i => {
-    json.object().put("visitors", step * (i + 1)).put("stake", stakes[i]).finish()
-  })
-
-  "[{planned.join(",")}]"
-}
-
-// The first look is at 1,000 visitors in each arm, the second at 2,000, and so on.
-fn looks(stakes: [Int]) -> Text { looks_by_step(1_000, stakes) }
-
-fn new_experiment(name: Str, stakes: [Int]) -> Text {
-  "\{\"name\":{json.quote(name)},\"looks\":{looks(stakes)}}"
-}
-
-fn Crew.try_stake(self, stakes: [Int]) -> Reply {
-  @manager.post("{@path}/experiments", new_experiment("{@name} button", stakes))
-}
-
-// Returns the new experiment's path.
-fn Crew.stake(self, stakes: [Int]) -> Text {
-  "{@path}/experiments/{@try_stake(stakes).text_at("id")}"
-}
-
-fn Crew.restake(self, test_path: Str, stakes: [Int]) -> Reply {
-  @manager.put("{test_path}/looks", `{"looks":` + looks(stakes) + "}")
-}
-
-fn Crew.cancel(self, test_path: Str) -> Reply { @manager.post("{test_path}/cancel", "") }
-
-fn Crew.stop(self, test_path: Str) -> Reply { @manager.post("{test_path}/stop", "") }
-
-fn Crew.void(self, test_path: Str) -> Reply { @analyst.post("{test_path}/void", "") }
-
-// Reports that 5% of the control's visitors bought, and `percent` of the variant's.
-fn Crew.report(self, test_path: Str, look: Int, percent: Int) -> Reply {
-  seen = counts((1_000 * look, 50 * look), (1_000 * look, 10 * percent * look))
-  @pipeline.put("{test_path}/looks/{look}", json.encode(seen))
 }
 
 test "only an analyst makes a team, with a budget of whole millionths" {
   with_server(() => {
-    (analyst, stranger) = (log_in_analyst(), as_user("sam").with_login(enter("/join", "sam")))
+    (analyst, stranger) = (new_session("ada"), new_account("sam"))
     body = `{"name":"Checkout","granted":50000}`
     expect anonymous().post("/teams", body).status() == 401
     expect stranger.post("/teams", body).status() == 403
@@ -156,7 +87,7 @@ test "an analyst sets a team's total grant, and it survives a crash" {
 test "an outsider who tries to change a grant or a role gets 403, whether or not the team exists" {
   with_server(() => {
     (red, blue) = (new_crew("red"), new_crew("blue"))
-    member = enter("/login", "red-manager").text_at("id")
+    member = log_in("red-manager").text_at("id")
     [real, made_up] = [red.path[..], "/teams/none"].map(team => {
       replies = [
         blue.manager.put("{team}/grant", `{"granted":900000}`),
@@ -179,8 +110,7 @@ test "a stake comes out of the budget at once, and can't be more than is left" {
     expect shown.int_at("stake") == 40_000 and shown.int_at("looks.1.stake") == 30_000
     expect red.budget() == 60_000
 
-    refused = red.try_stake([60_000, 1])
-    expect refused.status() == 409 and refused.text_at("error") == "over_budget"
+    expect is_conflict(red.try_stake([60_000, 1]), "over_budget")
     expect red.try_stake([60_000]).status() == 201 and red.budget() == 0
     expect red.analyst.put("{red.path}/grant", `{"granted":99999}`).status() == 409
     expect red.analyst.get("{red.path}/experiments").int_at("items.size") == 2
@@ -193,7 +123,7 @@ test "a plan that makes no sense is refused, and so is anyone but a manager" {
     bad_stakes: List<List<Int>> = [[], [0], [500, -1], [600_000, 400_001], List.filled(101, 1)]
     for stakes in bad_stakes { expect red.try_stake(stakes).status() == 400 }
 
-    (path, body) = ("{red.path}/experiments", new_experiment("Banner", [5, 5]))
+    (path, body) = ("{red.path}/experiments", experiment_json("Banner", looks_json([5, 5])))
     for bad in [body.replace("2000", "1000"), body.replace("1000", "0"), body.replace("5", "0.5")] {
       expect red.manager.post(path, bad).status() == 400
     }
@@ -211,7 +141,7 @@ fn Crew.expect_naming(self, name: Str, is_fit: Bool) {
   before = lists.map(list => @analyst.get(list).body)
   replies = [
     @analyst.post(lists[0], json.object().put("name", name).put("granted", 1).finish()),
-    @manager.post(lists[1], new_experiment(name, [1])),
+    @post_experiment(name, looks_json([1])),
   ]
 
   for i, reply in replies {
@@ -288,28 +218,25 @@ test "a changed stake costs or returns the difference" {
     expect red.restake(path, [5_000]).status() == 200 and red.budget() == 95_000
     expect red.restake(path, [50_000, 50_000]).status() == 200 and red.budget() == 0
     expect red.restake(path, [99_999]).status() == 200 and red.try_stake([1]).status() == 201
-    expect red.restake(path, [100_000]).text_at("error") == "over_budget"
+    expect is_conflict(red.restake(path, [100_000]), "over_budget")
     expect red.manager.get(path).int_at("stake") == 99_999
   })
 }
 
 fn is_over_ceiling(reply: Reply) -> Bool {
-  reply.status() == 400
-    and reply.text_at("field") == "looks"
+  is_refused(reply, "bad_request", "looks")
     and reply.text_at("message") == "looks: can't stake more than 100000 in all"
 }
 
 test "an experiment's looks stake at most 10% in all" {
   with_server(() => {
-    red = new_crew("red")
-    red.grant(2_000_000)
-    plan = `"looks":[{"visitors":5000,"stake":40000},{"visitors":10000,"stake":60000}]}`
-    staked = red.manager.post("{red.path}/experiments", `{"name":"Banner",` + plan)
-    expect staked.status() == 201 and red.budget() == 1_900_000
+    red = new_crew("red", granted: 2_000_000)
+    staked = red.try_stake([40_000, 60_000])
+    path = red.path_of(staked)
+    expect red.budget() == 1_900_000
 
-    (path, over) = ("{red.path}/experiments/{staked.text_at("id")}", plan.replace("60000", "60001"))
-    expect is_over_ceiling(red.manager.post("{red.path}/experiments", `{"name":"Banner",` + over))
-    expect is_over_ceiling(red.manager.put("{path}/looks", "\{{over}"))
+    expect is_over_ceiling(red.try_stake([40_000, 60_001]))
+    expect is_over_ceiling(red.restake(path, [40_000, 60_001]))
     expect red.manager.get(path).body == staked.body and red.budget() == 1_900_000
   })
 }
@@ -340,7 +267,7 @@ test "a canceled experiment's stake is returned once" {
       expect red.cancel(path).text_at("status") == "canceled" and red.budget() == 50_000
     }
 
-    expect red.restake(path, [5_000]).text_at("error") == "canceled"
+    expect is_conflict(red.restake(path, [5_000]), "canceled")
   })
 }
 
@@ -350,13 +277,13 @@ test "each look gets a verdict, and rereading or resending it is free" {
     path = red.stake([10_000, 30_000])
     expect red.manager.get("{path}/looks/1").status() == 404
 
-    first = red.report(path, 1, 6)
+    first = red.report(path, 1, (50, 60))
     expect first.text_at("verdict") == "not_yet" and first.int_at("budget") == 60_000
-    expect red.report(path, 1, 6).body == first.body
+    expect red.report(path, 1, (50, 60)).body == first.body
     expect red.manager.get("{path}/looks/1").body == first.body
-    expect red.report(path, 1, 9).text_at("error") == "already_reported"
+    expect is_conflict(red.report(path, 1, (50, 90)), "already_reported")
 
-    expect red.report(path, 2, 6).text_at("verdict") == "no_win"
+    expect red.report(path, 2, (100, 120)).text_at("verdict") == "no_win"
     shown = red.analyst.get(path)
     expect shown.text_at("status") == "inconclusive"
       and shown.text_at("looks.0.verdict") == "not_yet"
@@ -370,29 +297,26 @@ test "a report that's repeated under its key gets the first reply, until the pip
     (etl, membership) = appoint(red.analyst, red.path, "etl", "pipeline")
     keyed = Crew { ..red, pipeline: etl.with_header("idempotency-key", "first look") }
     path = red.stake([40_000])
-    first = keyed.report(path, 1, 9)
+    first = keyed.report(path, 1, (50, 90))
     expect first.int_at("budget") == 80_000
 
     _ = red.stake([5_000])
-    expect keyed.report(path, 1, 9).body == first.body
-    expect red.report(path, 1, 9).int_at("budget") == 75_000
+    expect keyed.report(path, 1, (50, 90)).body == first.body
+    expect red.report(path, 1, (50, 90)).int_at("budget") == 75_000
 
     expect red.analyst.delete(membership).status() == 204
-    expect keyed.report(path, 1, 9).text_at("error") == "already_done"
+    expect is_conflict(keyed.report(path, 1, (50, 90)), "already_done")
   })
 }
 
 test "the README's example gets the reply that it shows" {
   with_server(() => {
     red = new_crew("red")
-    plan = `[{"visitors":5000,"stake":10000},{"visitors":10000,"stake":30000}]`
-    staked =
-      red.manager.post("{red.path}/experiments", `{"name":"Green button","looks":` + plan + "}")
-    path = "{red.path}/experiments/{staked.text_at("id")}"
-    peek = red.pipeline.put("{path}/looks/1", json.encode(counts((5_000, 250), (5_000, 285))))
+    path = red.stake([10_000, 30_000], visitors: 5_000)
+    peek = red.report(path, 1, (250, 285), visitors: 5_000)
     expect peek.text_at("verdict") == "not_yet" and peek.int_at("stake") == 10_000
 
-    last = red.pipeline.put("{path}/looks/2", json.encode(counts((10_000, 500), (10_000, 580))))
+    last = red.report(path, 2, (500, 580), visitors: 10_000)
     expect last.body
       == `{"look":2,"stake":30000,"counts":{"control":{"visitors":10000,"purchases":500},`
         + `"variant":{"visitors":10000,"purchases":580}},"p_value":6709,"verdict":"win",`
@@ -405,9 +329,9 @@ test "results lock the stake" {
   with_server(() => {
     red = new_crew("red")
     path = red.stake([10_000, 30_000])
-    _ = red.report(path, 1, 6)
+    _ = red.report(path, 1, (50, 60))
     for refused in [red.restake(path, [10_000, 50_000]), red.cancel(path)] {
-      expect refused.status() == 409 and refused.text_at("error") == "stake_locked"
+      expect is_conflict(refused, "stake_locked")
     }
 
     expect red.budget() == 60_000
@@ -437,7 +361,7 @@ test "when results race a cancellation, only one of them counts" {
     red = new_crew("red")
     path = red.stake([40_000])
     statuses = simulate(only: [], () => tasks.map_index(2, i => {
-      if i == 0 { red.cancel(path).status() } else { red.report(path, 1, 5).status() }
+      if i == 0 { red.cancel(path).status() } else { red.report(path, 1, (50, 50)).status() }
     }))
 
     expect statuses.sorted() == [200, 409]
@@ -451,7 +375,12 @@ test "when results race the pipeline's dismissal, they're either refused or save
     (etl, membership) = appoint(red.analyst, red.path, "etl", "pipeline")
     (path, leaving) = (red.stake([40_000]), Crew { ..red, pipeline: etl })
     statuses = simulate(only: [], () => tasks.map_index(2, i => {
-      reply = if i == 0 { leaving.report(path, 1, 9) } else { red.analyst.delete(membership) }
+      reply = if i == 0 {
+        leaving.report(path, 1, (50, 90))
+      } else {
+        red.analyst.delete(membership)
+      }
+
       reply.status()
     }))
 
@@ -465,14 +394,14 @@ test "a discovery is rewarded once, however many report it at the same time" {
   with_server(() => {
     red = new_crew("red")
     path = red.stake([10_000, 10_000, 20_000])
-    _ = red.report(path, 1, 5)
-    replies = simulate(only: [], () => tasks.map_index(3, _ => red.report(path, 2, 9)))
+    _ = red.report(path, 1, (50, 50))
+    replies = simulate(only: [], () => tasks.map_index(3, _ => red.report(path, 2, (100, 180))))
     for reply in replies {
       expect reply.text_at("verdict") == "win" and reply.int_at("reward") == 20_000
     }
 
     expect red.manager.get("{path}/looks/1").int_at("reward") == 0
-    expect red.report(path, 3, 9).text_at("error") == "already_won"
+    expect is_conflict(red.report(path, 3, (150, 270)), "already_won")
     expect red.budget() == 80_000
   })
 }
@@ -483,10 +412,10 @@ test "whatever fails, a verdict is kept, and a retry is neither charged nor rewa
     red = new_crew("red")
     path = red.stake([40_000])
     keyed = Crew { ..red, manager: red.manager.with_header("idempotency-key", "second test") }
-    (verdict, _) = simulate(() => (red.report(path, 1, 9), keyed.try_stake([5_000])))
+    (verdict, _) = simulate(() => (red.report(path, 1, (50, 90)), keyed.try_stake([5_000])))
     if verdict.end is :status(200) { expect red.manager.get(path).text_at("status") == "won" }
 
-    expect red.report(path, 1, 9).text_at("verdict") == "win"
+    expect red.report(path, 1, (50, 90)).text_at("verdict") == "win"
     expect keyed.try_stake([5_000]).status() == 201
     expect red.budget() == 75_000
   })
@@ -511,8 +440,7 @@ test "an estimate is free, and assumes the whole budget unless it's given a stak
 
 test "an estimate never assumes a stake over the ceiling" {
   with_server(() => {
-    red = new_crew("red")
-    red.grant(2_000_000)
+    red = new_crew("red", granted: 2_000_000)
     path = "{red.path}/estimate?visitors=10000&baseline=50000"
     largest = red.manager.get(path)
     expect largest.int_at("stake") == 100_000 and largest.int_at("detectable_lift") == 6_853
@@ -526,57 +454,13 @@ test "a verdict says what another test could detect with what's left" {
     red = new_crew("red")
     path = red.stake([70_000])
     asked = red.manager.get("{red.path}/estimate?visitors=1000&baseline=50000&stake=30000")
-    expect red.report(path, 1, 5).json_at("next_test") == asked.body
+    expect red.report(path, 1, (50, 50)).json_at("next_test") == asked.body
 
     _ = red.stake([30_000])
     broke = red.manager.get("{path}/looks/1")
     expect broke.int_at("next_test.stake") == 0
       and broke.json_at("next_test.detectable_lift") == "null"
   })
-}
-
-fn is_conflict(reply: Reply, code: Str) -> Bool {
-  reply.status() == 409 and reply.text_at("error") == code
-}
-
-fn rich_crew(name: Str) -> Crew {
-  crew = new_crew(name)
-  crew.grant(2_000_000)
-  crew
-}
-
-// Stakes the looks that are given as JSON, and returns the new experiment's path.
-fn Crew.stake_looks(self, plan: Str) -> Text {
-  staked = @manager.post("{@path}/experiments", `{"name":"Green button","looks":` + plan + "}")
-  expect staked.status() == 201
-  "{@path}/experiments/{staked.text_at("id")}"
-}
-
-const three_looks = `[{"visitors":10000,"stake":5000},{"visitors":20000,"stake":15000},`
-  + `{"visitors":30000,"stake":30000}]`
-
-// `purchases` are the control's and the variant's, which each have `visitors`.
-fn Crew.report_counts(
-  self,
-  test_path: Str,
-  look: Int,
-  visitors: Int,
-  purchases: (Int, Int),
-) -> Reply {
-  seen = counts((visitors, purchases.0), (visitors, purchases.1))
-  @pipeline.put("{test_path}/looks/{look}", json.encode(seen))
-}
-
-const usual_rates = "baseline=50000&lift=5000"
-
-fn Crew.forecast(self, test_path: Str, rates: Str = usual_rates) -> Reply {
-  @manager.get("{test_path}/forecast?{rates}")
-}
-
-fn is_about_chance(shown: Int, expected: Int) -> Bool { (shown - expected).abs() <= 10_000 }
-
-fn is_about_visitors(shown: Int, expected: Int) -> Bool {
-  (shown - expected).abs() * 100 <= 3 * expected
 }
 
 // Each look is given as its number and its chance.
@@ -593,15 +477,15 @@ fn expect_chances(forecast: Reply, looks: [(Int, Int)]) {
 
 test "a forecast before any results has the chance of each look" {
   with_server(() => {
-    red = rich_crew("red")
-    path = red.stake_looks(three_looks)
+    red = new_crew("red", granted: 2_000_000)
+    path = red.stake([5_000, 15_000, 30_000], visitors: 10_000)
     hopeful = red.forecast(path)
     expect_chances(hopeful, [(1, 155_000), (2, 376_000), (3, 283_000)])
     expect is_about_chance(hopeful.int_at("chance"), 814_000)
     expect is_about_visitors(hopeful.int_at("expected_visitors"), 23_150)
     expect is_about_chance(red.forecast(path, "baseline=50000&lift=0").int_at("chance"), 37_000)
 
-    tiny = red.stake_looks(`[{"visitors":3,"stake":50000}]`)
+    tiny = red.stake([50_000], visitors: 3)
     expect red.forecast(tiny, "baseline=0&lift=1000000").body
       == `{"looks":[{"look":1,"chance":0}],"chance":0,"expected_visitors":3}`
   })
@@ -609,10 +493,10 @@ test "a forecast before any results has the chance of each look" {
 
 test "a forecast starts from the last reported counts" {
   with_server(() => {
-    red = rich_crew("red")
+    red = new_crew("red", granted: 2_000_000)
     for (purchases, second, third) in [(550, 529_000, 335_000), (450, 1_000, 120_000)] {
-      path = red.stake_looks(three_looks)
-      _ = red.report_counts(path, 1, 10_000, (500, purchases))
+      path = red.stake([5_000, 15_000, 30_000], visitors: 10_000)
+      _ = red.report(path, 1, (500, purchases), visitors: 10_000)
       expect_chances(red.forecast(path), [(2, second), (3, third)])
     }
   })
@@ -620,9 +504,9 @@ test "a forecast starts from the last reported counts" {
 
 test "after a late look, a forecast knows the next verdicts but doesn't give them" {
   with_server(() => {
-    red = rich_crew("red")
-    path = red.stake_looks(three_looks)
-    late = red.report_counts(path, 1, 30_000, (1_500, 1_610))
+    red = new_crew("red", granted: 2_000_000)
+    path = red.stake([5_000, 15_000, 30_000], visitors: 10_000)
+    late = red.report(path, 1, (1_500, 1_610), visitors: 30_000)
     expect late.text_at("verdict") == "not_yet" and late.int_at("p_value") == 22_353
 
     certain = `{"looks":[{"look":2,"chance":0},{"look":3,"chance":1000000}],"chance":1000000,`
@@ -630,25 +514,16 @@ test "after a late look, a forecast knows the next verdicts but doesn't give the
     expect red.forecast(path).body == certain
     expect red.manager.get(path).text_at("status") == "running" and red.budget() == 1_950_000
 
-    hopeless = red.stake_looks(three_looks)
-    _ = red.report_counts(hopeless, 1, 30_000, (1_500, 1_560))
+    hopeless = red.stake([5_000, 15_000, 30_000], visitors: 10_000)
+    _ = red.report(hopeless, 1, (1_500, 1_560), visitors: 30_000)
     expect red.forecast(hopeless).body == certain.replace("1000000", "0")
   })
 }
 
-// Stakes looks that are one visitor apart, from a million on.
-fn Crew.stake_close_looks(self, stakes: [Int]) -> Text {
-  planned = List.filled_by(stakes.size, i => {
-    json.object().put("visitors", 1_000_000 + i).put("stake", stakes[i]).finish()
-  })
-
-  @stake_looks("[{planned.join(",")}]")
-}
-
 test "a forecast of a hundred close looks with uneven stakes is near the real test's" {
   with_server(() => {
-    red = rich_crew("red")
-    uneven = red.stake_close_looks(List.filled_by(100, i => [600, 100][i % 2]))
+    red = new_crew("red", granted: 2_000_000)
+    uneven = red.stake(List.filled_by(100, i => [600, 100][i % 2]), visitors: 1_000_000, step: 1)
     expect is_about_chance(red.forecast(uneven, "baseline=100&lift=50").int_at("chance"), 449_338)
     expect is_about_chance(
       red.forecast(uneven, "baseline=50000&lift=1000").int_at("chance"),
@@ -656,29 +531,18 @@ test "a forecast of a hundred close looks with uneven stakes is near the real te
     )
 
     peeks = List.filled_by(99, i => [400, 200][i % 2])
-    shown = red.forecast(red.stake_close_looks(peeks + [20_000]), "baseline=100&lift=50")
+    path = red.stake(peeks + [20_000], visitors: 1_000_000, step: 1)
+    shown = red.forecast(path, "baseline=100&lift=50")
     chances = List.filled_by(100, i => shown.int_at("looks.{i}.chance"))
     expect is_about_chance(chances[99], 451_982) and chances.sum() == shown.int_at("chance")
   })
 }
 
-const bad_rates: List<Text> = [
-  "",
-  "baseline=50000",
-  "lift=5000",
-  "baseline=50000&lift=",
-  "baseline=-1&lift=5000",
-  "baseline=50000&lift=-1",
-  "baseline=0.05&lift=5000",
-  "baseline=50000&lift=950001",
-  "baseline=9223372036854775807&lift=9223372036854775807",
-]
-
 test "a forecast is for the team and analysts, and needs rates that make sense" {
   with_server(() => {
-    (red, blue) = (rich_crew("red"), rich_crew("blue"))
+    (red, blue) = (new_crew("red", granted: 2_000_000), new_crew("blue", granted: 2_000_000))
     path = red.stake([5_000, 5_000])
-    _ = red.report(path, 1, 5)
+    _ = red.report(path, 1, (50, 50))
     for client in [red.pipeline, red.analyst] {
       expect client.get("{path}/forecast?{usual_rates}").body == red.forecast(path).body
     }
@@ -692,16 +556,12 @@ test "a forecast is for the team and analysts, and needs rates that make sense" 
 
 test "a finished experiment has no forecast" {
   with_server(() => {
-    red = rich_crew("red")
+    red = new_crew("red", granted: 2_000_000)
     (won, inconclusive, canceled) =
       (red.stake([5_000, 5_000]), red.stake([5_000]), red.stake([5_000]))
-    _ = (red.report(won, 1, 9), red.report(inconclusive, 1, 5), red.cancel(canceled))
+    _ = (red.report(won, 1, (50, 90)), red.report(inconclusive, 1, (50, 50)), red.cancel(canceled))
     for path in [won, inconclusive, canceled] { expect is_conflict(red.forecast(path), "finished") }
   })
-}
-
-fn Crew.design(self, goal: Str, rates: Str = usual_rates) -> Reply {
-  @manager.get("{@path}/design?{rates}&{goal}")
 }
 
 fn stakes_of(plan: Reply) -> List<Int> {
@@ -710,22 +570,22 @@ fn stakes_of(plan: Reply) -> List<Int> {
 
 test "a design can be staked as it is, and its forecast only just reaches the power" {
   with_server(() => {
-    red = rich_crew("red")
+    red = new_crew("red", granted: 2_000_000)
     plan = red.design("looks=3&stake=50000")
     (step, stakes) = (plan.int_at("looks.0.visitors"), [3_572, 14_285, 32_143])
-    expect is_about_visitors(step, 9_490) and plan.json_at("looks") == looks_by_step(step, stakes)
+    expect is_about_visitors(step, 9_490)
+      and plan.json_at("looks") == looks_json(stakes, visitors: step)
     expect plan.int_at("stake") == 50_000 and plan.json_at("is_affordable") == "true"
     expect plan.int_at("chance") >= 800_000
     expect is_about_visitors(plan.int_at("expected_visitors"), 22_600)
 
-    path = red.stake_looks(plan.json_at("looks"))
+    path = red.path_of(red.post_experiment("Designed", plan.json_at("looks")))
     expect red.budget() == 1_950_000
     for field in ["chance", "expected_visitors"] {
       expect red.forecast(path).int_at(field) == plan.int_at(field)
     }
 
-    smaller = `{"looks":` + looks_by_step(step - 1, stakes) + "}"
-    expect red.manager.put("{path}/looks", smaller).status() == 200
+    expect red.restake(path, stakes, visitors: step - 1).status() == 200
     expect red.forecast(path).int_at("chance") < 800_000
 
     for (goal, expected) in [("looks=3&power=900000", 12_870), ("looks=1", 25_000)] {
@@ -744,7 +604,7 @@ fn no_plan(stake: Int, is_affordable: Bool) -> Text {
 
 test "a design is free, and assumes the budget or the ceiling unless it's given a stake" {
   with_server(() => {
-    red = rich_crew("red")
+    red = new_crew("red", granted: 2_000_000)
     expect red.design("looks=2").int_at("stake") == 100_000
 
     red.grant(60_000)
@@ -757,14 +617,14 @@ test "a design is free, and assumes the budget or the ceiling unless it's given 
     expect red.design("looks=1", "baseline=500000&lift=1").body == no_plan(60_000, true)
     expect red.budget() == 60_000
 
-    _ = red.stake_looks(whole.json_at("looks"))
+    expect red.post_experiment("Designed", whole.json_at("looks")).status() == 201
     expect red.design("looks=1").body == no_plan(0, false)
   })
 }
 
 test "a design is for the team and analysts, and needs a goal that makes sense" {
   with_server(() => {
-    (red, blue) = (rich_crew("red"), rich_crew("blue"))
+    (red, blue) = (new_crew("red", granted: 2_000_000), new_crew("blue", granted: 2_000_000))
     path = "{red.path}/design?{usual_rates}&looks=2"
     for client in [red.pipeline, red.analyst] {
       expect client.get(path).body == red.design("looks=2&power=800000").body
@@ -786,13 +646,9 @@ test "a design is for the team and analysts, and needs a goal that makes sense" 
   })
 }
 
-fn is_refused(reply: Reply, code: Str, field: Str) -> Bool {
-  reply.status() == 400 and reply.text_at("error") == code and reply.text_at("field") == field
-}
-
 test "a query name that a route doesn't take is refused" {
   with_server(() => {
-    red = rich_crew("red")
+    red = new_crew("red", granted: 2_000_000)
     estimate = "{red.path}/estimate?visitors=10000&baseline=50000"
     for (path, name) in [
       ("{red.path}/design?{usual_rates}&looks=3&stak=50000", "stak"),
@@ -811,7 +667,7 @@ test "a query name that a route doesn't take is refused" {
 
 test "a known name may be empty, and a route that takes no query ignores one" {
   with_server(() => {
-    red = rich_crew("red")
+    red = new_crew("red", granted: 2_000_000)
     estimate = "{red.path}/estimate?visitors=10000&baseline=50000"
     expect red.manager.get("{estimate}&stake=4000").int_at("detectable_lift") == 11_433
     unstaked = red.manager.get("{estimate}&stake=")
@@ -863,7 +719,7 @@ fn any_query_name(edit rng: random.Rng, askings: [Asking]) -> Text {
 test "a query is answered just when its route takes every name in it" {
   var rng = random.new(each(0..4))
   with_server(() => {
-    red = rich_crew("red")
+    red = new_crew("red", granted: 2_000_000)
     askings = red.all_askings()
     for _ in 0..100 {
       asking = pick(edit rng, askings)
@@ -892,7 +748,7 @@ test "a query is answered just when its route takes every name in it" {
 
 test "an unknown name is refused in a query just as it is in a body" {
   with_server(() => {
-    analyst = log_in_analyst()
+    analyst = new_session("ada")
     for name in ["x", "", "a b", "Größe"] {
       body = json.object().put("name", "Checkout").put("granted", 1).put(name, 1).finish()
       refused = analyst.get("/teams?{name.percent_encode()}=1")
@@ -908,7 +764,7 @@ test "an unknown name is refused in a query just as it is in a body" {
 
 test "any known name with an empty value counts as left out" {
   with_server(() => {
-    red = rich_crew("red")
+    red = new_crew("red", granted: 2_000_000)
     for asking in red.all_askings() {
       for name in (asking.needed + asking.optional).map(pair => name_in(pair)) {
         others = asking.needed.filter(pair => name_in(pair) != name)
@@ -928,7 +784,7 @@ test "whatever a query's values, a refusal says which of its names to change" {
   var rng = random.new(each(0..4))
   values: List<Text> = ["", "x", "-1", "0", "1", "2", "600000", "999999", "1000000", "1000001"]
   with_server(() => {
-    red = rich_crew("red")
+    red = new_crew("red", granted: 2_000_000)
     askings = red.all_askings()
     for _ in 0..150 {
       asking = pick(edit rng, askings)
@@ -949,7 +805,7 @@ test "whatever a query's values, a refusal says which of its names to change" {
 
 test "a lift that would take the rate past 100% is refused in plain words" {
   with_server(() => {
-    red = rich_crew("red")
+    red = new_crew("red", granted: 2_000_000)
     path = red.stake([5_000])
     (over, within) = ("baseline=900000&lift=100001", "baseline=900000&lift=100000")
     for refused in [red.design("looks=3", over), red.forecast(path, over)] {
@@ -965,20 +821,20 @@ test "a lift that would take the rate past 100% is refused in plain words" {
 
 test "a stopped experiment keeps its results and its stake, and takes no more looks" {
   with_server(() => {
-    red = rich_crew("red")
-    path = red.stake_looks(three_looks)
-    first = red.report_counts(path, 1, 10_000, (500, 450))
+    red = new_crew("red", granted: 2_000_000)
+    path = red.stake([5_000, 15_000, 30_000], visitors: 10_000)
+    first = red.report(path, 1, (500, 450), visitors: 10_000)
     expect first.text_at("verdict") == "not_yet" and first.int_at("p_value") == 955_025
 
     stopped = red.stop(path)
     expect stopped.status() == 200 and stopped.text_at("status") == "stopped"
     for _ in 0..2 {
       expect red.manager.get(path).body == stopped.body and red.stop(path).body == stopped.body
-      expect is_conflict(red.report_counts(path, 2, 20_000, (1_000, 1_300)), "stopped")
-      expect is_conflict(red.report_counts(path, 3, 10, (0, 0)), "stopped")
+      expect is_conflict(red.report(path, 2, (1_000, 1_300), visitors: 20_000), "stopped")
+      expect is_conflict(red.report(path, 3, (0, 0), visitors: 10), "stopped")
       expect red.manager.get("{path}/looks/1").body == first.body
-      expect red.report_counts(path, 1, 10_000, (500, 450)).body == first.body
-      expect is_conflict(red.report_counts(path, 1, 10_000, (500, 900)), "already_reported")
+      expect red.report(path, 1, (500, 450), visitors: 10_000).body == first.body
+      expect is_conflict(red.report(path, 1, (500, 900), visitors: 10_000), "already_reported")
       expect is_conflict(red.cancel(path), "stake_locked")
       expect is_conflict(red.restake(path, [5_000]), "stake_locked")
       expect is_conflict(red.forecast(path), "finished") and red.budget() == 1_950_000
@@ -990,17 +846,17 @@ test "a stopped experiment keeps its results and its stake, and takes no more lo
 
 test "only a running experiment can be stopped, and only by its team's manager" {
   with_server(() => {
-    (red, blue) = (rich_crew("red"), rich_crew("blue"))
+    (red, blue) = (new_crew("red", granted: 2_000_000), new_crew("blue", granted: 2_000_000))
     [planned, won, inconclusive, canceled, running] = [2, 2, 1, 2, 2].map(looks => {
       red.stake(List.filled(looks, 5_000))
     }) else panic("there are five")
 
-    _ = (red.report(won, 1, 9), red.report(inconclusive, 1, 5), red.cancel(canceled))
+    _ = (red.report(won, 1, (50, 90)), red.report(inconclusive, 1, (50, 50)), red.cancel(canceled))
     for path in [planned, won, inconclusive, canceled] {
       expect is_conflict(red.stop(path), "not_running")
     }
 
-    _ = red.report(running, 1, 5)
+    _ = red.report(running, 1, (50, 50))
     for client in [red.pipeline, red.analyst] {
       expect client.post("{running}/stop", "").status() == 403
     }
@@ -1014,9 +870,9 @@ test "when a winning look races a stop, only one of them counts" {
   with_server(() => {
     red = new_crew("red")
     path = red.stake([10_000, 30_000])
-    _ = red.report(path, 1, 5)
+    _ = red.report(path, 1, (50, 50))
     statuses = simulate(only: [], () => tasks.map_index(2, i => {
-      if i == 0 { red.stop(path).status() } else { red.report(path, 2, 9).status() }
+      if i == 0 { red.stop(path).status() } else { red.report(path, 2, (100, 180)).status() }
     }))
 
     outcome = (statuses[0], statuses[1], red.manager.get(path).text_at("status"), red.budget())
@@ -1024,20 +880,13 @@ test "when a winning look races a stop, only one of them counts" {
   })
 }
 
-fn modest_crew(name: Str, reward_percent: Int = 50) -> Crew {
-  crew = new_crew(name, reward_percent)
-  crew.grant(200_000)
-  crew
-}
-
-fn Crew.report_win(self, test_path: Str) -> Reply {
-  @report_counts(test_path, 1, 10_000, (500, 580))
-}
+// These purchases have a p-value of 6,709 among 10,000 visitors in each arm.
+const winning = (500, 580)
 
 // Wins a stake of 40,000 at its only look, and returns the experiment's path.
 fn Crew.win(self) -> Text {
-  path = @stake_looks(`[{"visitors":10000,"stake":40000}]`)
-  expect @report_win(path).text_at("verdict") == "win"
+  path = @stake([40_000], visitors: 10_000)
+  expect @report(path, 1, winning, visitors: 10_000).text_at("verdict") == "win"
   path
 }
 
@@ -1049,7 +898,7 @@ fn Crew.standing(self, test_path: Str) -> (Text, Int, Int) {
 
 test "an analyst voids a win, and its reward is taken back once" {
   with_server(() => {
-    red = modest_crew("red")
+    red = new_crew("red", granted: 200_000)
     path = red.win()
     expect red.standing(path) == ("won", 20_000, 180_000)
 
@@ -1075,16 +924,19 @@ test "an analyst voids a win, and its reward is taken back once" {
 
 test "a voided win's look stays on record, and earns nothing when it's sent again" {
   with_server(() => {
-    red = modest_crew("red")
+    red = new_crew("red", granted: 200_000)
     path = red.win()
     _ = red.void(path)
-    for look in [red.manager.get("{path}/looks/1"), red.report_win(path)] {
+    for look in [
+      red.manager.get("{path}/looks/1"),
+      red.report(path, 1, winning, visitors: 10_000),
+    ] {
       expect look.json_at("counts") == json.encode(counts((10_000, 500), (10_000, 580)))
       expect look.int_at("p_value") == 6_709 and look.text_at("verdict") == "win"
       expect look.int_at("reward") == 0 and look.int_at("budget") == 160_000
     }
 
-    expect is_conflict(red.report_counts(path, 1, 10_000, (500, 540)), "already_reported")
+    expect is_conflict(red.report(path, 1, (500, 540), visitors: 10_000), "already_reported")
     expect red.standing(path) == ("voided", 0, 160_000)
   })
 }
@@ -1094,22 +946,22 @@ test "a winning report that's repeated under its key after a void earns nothing"
     red = new_crew("red")
     keyed = Crew { ..red, pipeline: red.pipeline.with_header("idempotency-key", "first look") }
     path = red.stake([40_000])
-    first = keyed.report(path, 1, 9)
+    first = keyed.report(path, 1, (50, 90))
     _ = red.void(path)
-    expect keyed.report(path, 1, 9).body == first.body
+    expect keyed.report(path, 1, (50, 90)).body == first.body
     expect red.standing(path) == ("voided", 0, 60_000)
   })
 }
 
 test "a voided experiment is as finished as a won one" {
   with_server(() => {
-    red = modest_crew("red", reward_percent: 99)
-    path = red.stake_looks(`[{"visitors":10000,"stake":10000},{"visitors":20000,"stake":30001}]`)
-    _ = red.report_win(path)
+    red = new_crew("red", granted: 200_000, reward_percent: 99)
+    path = red.stake([10_000, 30_001], visitors: 10_000)
+    _ = red.report(path, 1, winning, visitors: 10_000)
     expect red.standing(path) == ("won", 39_600, 199_599)
     expect red.void(path).status() == 200 and red.budget() == 159_999
 
-    expect is_conflict(red.report_counts(path, 2, 20_000, (1_000, 1_300)), "already_won")
+    expect is_conflict(red.report(path, 2, (1_000, 1_300), visitors: 20_000), "already_won")
     expect is_conflict(red.cancel(path), "stake_locked")
     expect is_conflict(red.restake(path, [5_000]), "stake_locked")
     expect is_conflict(red.stop(path), "not_running")
@@ -1120,7 +972,7 @@ test "a voided experiment is as finished as a won one" {
 
 test "voiding one win leaves another" {
   with_server(() => {
-    red = modest_crew("red")
+    red = new_crew("red", granted: 200_000)
     (first, second) = (red.win(), red.win())
     expect red.budget() == 160_000
     expect red.void(first).status() == 200
@@ -1130,9 +982,9 @@ test "voiding one win leaves another" {
 
 test "only a won experiment can be voided" {
   with_server(() => {
-    red = modest_crew("red")
+    red = new_crew("red", granted: 200_000)
     paths = [2, 2, 2, 1, 2].map(looks => red.stake(List.filled(looks, 5_000)))
-    for path in paths[1..4] { _ = red.report(path, 1, 5) }
+    for path in paths[1..4] { _ = red.report(path, 1, (50, 50)) }
     _ = (red.stop(paths[2]), red.cancel(paths[4]))
     for i, status in ["planned", "running", "stopped", "inconclusive", "canceled"] {
       before = red.manager.get(paths[i])
@@ -1146,14 +998,14 @@ test "only a won experiment can be voided" {
 
 test "only an analyst voids a win, with or without a role in the team" {
   with_server(() => {
-    (red, blue) = (modest_crew("red"), modest_crew("blue"))
+    (red, blue) = (new_crew("red", granted: 200_000), new_crew("blue", granted: 200_000))
     path = red.win()
     clients = [red.manager, red.pipeline, blue.manager, anonymous()]
     expect clients.map(client => client.post("{path}/void", "").status()) == [403, 403, 404, 401]
     expect red.void(path.replace(red.path, blue.path)).status() == 404
     expect red.standing(path) == ("won", 20_000, 180_000)
 
-    membership = "{red.path}/members/{enter("/login", "ada").text_at("id")}"
+    membership = "{red.path}/members/{log_in("ada").text_at("id")}"
     expect red.analyst.put(membership, `{"role":"manager"}`).status() == 200
     expect red.void(path).status() == 200
     expect red.manager.post("{path}/void", "").status() == 403
@@ -1162,7 +1014,7 @@ test "only an analyst voids a win, with or without a role in the team" {
 
 test "a win whose reward was staked again is voided only once the budget covers it" {
   with_server(() => {
-    red = modest_crew("red")
+    red = new_crew("red", granted: 200_000)
     path = red.win()
     _ = (red.stake([100_000]), red.stake([60_001]))
     refused = red.void(path)
@@ -1180,7 +1032,7 @@ test "a win that earned nothing can be voided on an empty budget" {
   with_server(() => {
     red = new_crew("red")
     (path, _) = (red.stake([1]), red.stake([99_999]))
-    _ = red.report(path, 1, 50)
+    _ = red.report(path, 1, (50, 500))
     expect red.standing(path) == ("won", 0, 0)
     expect red.void(path).status() == 200 and red.standing(path) == ("voided", 0, 0)
   })
@@ -1188,10 +1040,14 @@ test "a win that earned nothing can be voided on an empty budget" {
 
 test "a reward is taken back once, however many void it or report it at the same time" {
   with_server(() => {
-    red = modest_crew("red")
+    red = new_crew("red", granted: 200_000)
     path = red.win()
     statuses = simulate(only: [], () => tasks.map_index(3, i => {
-      if i == 0 { red.report_win(path).status() } else { red.void(path).status() }
+      if i == 0 {
+        red.report(path, 1, winning, visitors: 10_000).status()
+      } else {
+        red.void(path).status()
+      }
     }))
 
     expect statuses == [200, 200, 200] and red.standing(path) == ("voided", 0, 160_000)
@@ -1213,7 +1069,7 @@ test "when a void races a stake that needs its reward, only one of them counts" 
 
 test "whatever fails, a win and its reward go together, and a retry takes nothing more" {
   with_server(() => {
-    red = modest_crew("red")
+    red = new_crew("red", granted: 200_000)
     path = red.win()
     reply = simulate(() => red.void(path))
     start([])
@@ -1225,22 +1081,11 @@ test "whatever fails, a win and its reward go together, and a retry takes nothin
   })
 }
 
-fn log_in(name: Str, password: Str) -> Reply {
-  anonymous().post("/login", json.object().put("name", name).put("password", password).finish())
-}
-
-fn change_password(client: TestClient, from: Str, to: Str) -> Reply {
-  client.put("/password", json.object().put("old_password", from).put("new_password", to).finish())
-}
-
-// This is 200 for anyone who's signed in.
-fn token_status(client: TestClient) -> Int { client.get("/teams").status() }
-
 test "a new password ends the old one and every earlier token, and keeps the account's roles" {
   with_server(() => {
     red = new_crew("red")
     (first, _) = appoint(red.analyst, red.path, "etl", "pipeline")
-    login = enter("/login", "etl")
+    login = log_in("etl")
     second = as_user("etl").with_login(login)
     changed = change_password(first, "etl password", "a fresh secret")
     expect changed.status() == 200
@@ -1249,9 +1094,9 @@ test "a new password ends the old one and every earlier token, and keeps the acc
     renewed = Crew { ..red, pipeline: as_user("etl").with_login(changed) }
     for _ in 0..2 {
       expect token_status(first) == 401 and token_status(second) == 401
-      expect log_in("etl", "etl password").status() == 401
+      expect log_in("etl").status() == 401
       expect log_in("etl", "a fresh secret").status() == 200
-      expect renewed.report(red.stake([5_000]), 1, 5).status() == 200
+      expect renewed.report(red.stake([5_000]), 1, (50, 50)).status() == 200
       power_loss()
       start([])
     }
@@ -1262,7 +1107,7 @@ test "a new password ends the old one and every earlier token, and keeps the acc
 
 test "a change of password that's refused changes nothing" {
   with_server(() => {
-    sam = as_user("sam").with_login(enter("/join", "sam"))
+    sam = new_account("sam")
     (from, to, status) = each(
       ("a wrong guess", "a fresh secret", 403),
       ("sam password", "short", 400),
@@ -1272,7 +1117,7 @@ test "a change of password that's refused changes nothing" {
     expect change_password(sam, from, to).status() == status
     expect sam.put("/password", `{"new_password":"a fresh secret"}`).status() == 400
     expect change_password(anonymous(), "sam password", "a fresh secret").status() == 401
-    expect token_status(sam) == 200 and log_in("sam", "sam password").status() == 200
+    expect token_status(sam) == 200 and log_in("sam").status() == 200
     expect log_in("sam", to).status() == 401
   })
 }
@@ -1280,16 +1125,16 @@ test "a change of password that's refused changes nothing" {
 test "ANALYST_PASSWORD doesn't bring back an analyst's old password" {
   with_server(() => {
     ada = as_user("ada")
-      .with_login(change_password(log_in_analyst(), "ada password", "a fresh secret"))
+      .with_login(change_password(new_session("ada"), "ada password", "a fresh secret"))
     start([])
-    expect log_in("ada", "ada password").status() == 401
+    expect log_in("ada").status() == 401
     expect ada.post("/teams", `{"name":"Checkout","granted":1}`).status() == 201
   })
 }
 
 test "going back to an earlier password revives none of its tokens" {
   with_server(() => {
-    first = as_user("sam").with_login(enter("/join", "sam"))
+    first = new_account("sam")
     second = as_user("sam").with_login(change_password(first, "sam password", "a fresh secret"))
     third = as_user("sam").with_login(change_password(second, "a fresh secret", "sam password"))
     fourth = as_user("sam").with_login(change_password(third, "sam password", "sam password"))
@@ -1319,13 +1164,9 @@ test "a request that's repeated under its key gets no token from an old password
 
 test "a login that races a change of password is left with no token that works" {
   with_server(() => {
-    sam = as_user("sam").with_login(enter("/join", "sam"))
+    sam = new_account("sam")
     replies = simulate(only: [], () => tasks.map_index(2, i => {
-      if i == 0 {
-        change_password(sam, "sam password", "a fresh secret")
-      } else {
-        enter("/login", "sam")
-      }
+      if i == 0 { change_password(sam, "sam password", "a fresh secret") } else { log_in("sam") }
     }))
 
     expect token_status(as_user("sam").with_login(replies[0])) == 200
@@ -1336,7 +1177,7 @@ test "a login that races a change of password is left with no token that works" 
 
 test "of two changes of password at the same time, only one counts" {
   with_server(() => {
-    clients = ["/join", "/login"].map(path => as_user("sam").with_login(enter(path, "sam")))
+    clients = [new_account("sam"), new_session("sam")]
     replies = simulate(only: [], () => tasks.map_index(2, i => {
       change_password(clients[i], "sam password", "fresh secret {i}")
     }))
@@ -1351,11 +1192,10 @@ test "of two changes of password at the same time, only one counts" {
 
 test "whatever fails, a password and its tokens end together or not at all" {
   with_server(() => {
-    sam = as_user("sam").with_login(enter("/join", "sam"))
+    sam = new_account("sam")
     changed = simulate(() => change_password(sam, "sam password", "a fresh secret"))
     start([])
-    statuses =
-      (token_status(sam), enter("/login", "sam").status(), log_in("sam", "a fresh secret").status())
+    statuses = (token_status(sam), log_in("sam").status(), log_in("sam", "a fresh secret").status())
     expect statuses == (401, 401, 200)
       or (statuses == (200, 200, 401) and changed.end is not :status(200))
   })
@@ -1364,7 +1204,7 @@ test "whatever fails, a password and its tokens end together or not at all" {
 const adding_bea: List<Text> = ["ANALYST_NAME=bea", "ANALYST_PASSWORD=bea password"]
 
 fn is_shut_out(client: TestClient, name: Str) -> Bool {
-  token_status(client) == 401 and enter("/login", name).status() == 403
+  token_status(client) == 401 and log_in(name).status() == 403
 }
 
 test "one start can replace an analyst, whose teams, grants and roles stay" {
@@ -1374,10 +1214,10 @@ test "one start can replace an analyst, whose teams, grants and roles stay" {
     before = paths.map(path => red.analyst.get(path).body)
 
     start(adding_bea + ["REMOVE_ANALYST=ada"])
-    expect is_shut_out(red.analyst, "ada") and enter("/join", "ada").status() == 409
+    expect is_shut_out(red.analyst, "ada") and join("ada").status() == 409
     expect change_password(red.analyst, "ada password", "a fresh secret").status() == 401
 
-    bea = as_user("bea").with_login(enter("/login", "bea"))
+    bea = new_session("bea")
     expect paths.map(path => bea.get(path).body) == before
     Crew { ..red, analyst: bea }.grant(150_000)
     expect red.budget() == 150_000
@@ -1407,7 +1247,7 @@ test "the last analyst may be removed, and no later start brings them back" {
 test "a removed analyst loses a role of their own too, and is still listed in it" {
   with_server(() => {
     red = new_crew("red")
-    membership = "{red.path}/members/{enter("/login", "ada").text_at("id")}"
+    membership = "{red.path}/members/{log_in("ada").text_at("id")}"
     expect red.analyst.put(membership, `{"role":"manager"}`).status() == 200
 
     start(["REMOVE_ANALYST=ada"])
@@ -1428,7 +1268,7 @@ test "a start fails, and changes nothing, if the name to remove isn't an analyst
 
     start([])
     expect token_status(manager) == 200 and token_status(red.analyst) == 200
-    expect enter("/join", "bea").status() == 200
+    expect join("bea").status() == 200
   })
 }
 
@@ -1445,7 +1285,7 @@ test "a start that can't add the new analyst says why, and adds and removes nobo
   with_server(() => {
     red = new_crew("red")
     _ = appoint(red.analyst, red.path, "max", "manager")
-    stranger = as_user("bea").with_login(enter("/join", "bea"))
+    stranger = new_account("bea")
     send_sigterm()
     for (leaver, name, password, why) in [
       ("ada", "bea", "another password", "already has the name bea"),
@@ -1460,13 +1300,13 @@ test "a start that can't add the new analyst says why, and adds and removes nobo
 
     start(["ANALYST_NAME=", "ANALYST_PASSWORD="])
     expect makes_team(red.analyst) == 201 and makes_team(stranger) == 403
-    expect enter("/join", "cy").status() == 200
+    expect join("cy").status() == 200
   })
 }
 
 test "a present or removed analyst's name starts the service, whatever the password" {
   with_server(() => {
-    ada = log_in_analyst()
+    ada = new_session("ada")
     replacing: List<Text> = [
       "REMOVE_ANALYST=ada",
       "ANALYST_NAME=cy",
@@ -1521,7 +1361,7 @@ test "a start does all that its settings ask, or is refused and does none of it"
   set_time_limit(120s)
   var rng = random.new(each(0..12))
   with_server(() => {
-    _ = (enter("/join", "bea"), enter("/join", "bea@example.com"))
+    _ = (join("bea"), join("bea@example.com"))
     accounts: List<Text> = ["ada", "bea", "bea@example.com", "cy", "dee@example.com"]
     var ranks = Map.of(accounts, name => (name, rank_of(name)))
     for _ in 0..6 {
@@ -1577,7 +1417,7 @@ test "whatever fails, an analyst is replaced whole or not at all" {
 
 test "whatever fails, a server that was told to remove an analyst never serves them" {
   with_server(() => {
-    ada = log_in_analyst()
+    ada = new_session("ada")
     reply = simulate(() => {
       start(["REMOVE_ANALYST=ada"])
       ada.get("/teams")
@@ -1627,7 +1467,7 @@ fn Modeled.step(edit self, edit rng: random.Rng) -> Text {
     else => {
       due = min(@ledger.trials[which].seen.size + 1, 2)
       (look, showing) = (pick(edit rng, [1, 2, due, due]), pick(edit rng, Showing.all))
-      verdict = @crew.report(@paths[which], look, showing.percent)
+      verdict = @crew.report(@paths[which], look, (50 * look, 10 * showing.percent * look))
       if verdict.status() == 200 {
         expect verdict.body == @crew.manager.get("{@paths[which]}/looks/{look}").body
       }
@@ -1669,7 +1509,7 @@ fn Modeled.expect_all_to_agree(self) {
 fn play_against_model(seed: u64, steps: Int) -> Set<Text> {
   var rng = random.new(seed), codes = Set<Text>()
   var teams = [("red", 99), ("blue", 33)].map(((name, reward_percent)) => Modeled {
-    crew: new_crew(name, reward_percent),
+    crew: new_crew(name, reward_percent: reward_percent),
     ledger: Ledger { granted: 100_000, reward_percent },
   })
 
@@ -1710,11 +1550,11 @@ fn set_up_customer(name: Str) -> Customer {
   _ = crew.cancel(crew.stake([5_000]))
   _ = crew.restake(crew.stake([5_000]), [10_000, 30_000])
   won = crew.stake([10_000, 30_000])
-  for (look, percent) in [(1, 6), (2, 9)] { _ = crew.report(won, look, percent) }
+  _ = (crew.report(won, 1, (50, 60)), crew.report(won, 2, (100, 180)))
   voided = crew.stake([1_000])
-  _ = (crew.report(voided, 1, 9), crew.void(voided))
+  _ = (crew.report(voided, 1, (50, 90)), crew.void(voided))
   stopped = crew.stake([1_000, 1_000])
-  _ = (crew.report(stopped, 1, 6), crew.stop(stopped))
+  _ = (crew.report(stopped, 1, (50, 60)), crew.stop(stopped))
   _ = (crew.forecast(crew.stake([1_000])), crew.design("looks=2"))
   _ = crew.manager.get("{crew.path}/estimate?visitors=1000&baseline=50000")
   Customer {
@@ -1752,7 +1592,7 @@ test "no sequence of requests breaks a rule" (seed: request_search.Seed) {
 test "no route tells an outsider that we've staked" {
   set_time_limit(10m)
   two_worlds.run(with_server, worlds => {
-    (red, joined) = (new_crew("red"), as_user("sam").with_login(enter("/join", "sam")))
+    (red, joined) = (new_crew("red"), new_account("sam"))
     sam = joined.with_login(change_password(joined, "sam password", "sam password"))
     staked = worlds.secretly(owner: red.manager, outsiders: [sam], () => red.try_stake([1_000]))
     for action in ["stop", "void"] {
@@ -1796,7 +1636,7 @@ fn Crew.all_told(self, other_path: Str, id: Str) -> List<Text> {
     }
 
     replies.extend([@forecast(path), @manager.post("{path}/void", "")])
-    replies.extend([@restake(path, [1]), @cancel(path), @stop(path), @report(path, 1, 6)])
+    replies.extend([@restake(path, [1]), @cancel(path), @stop(path), @report(path, 1, (50, 60))])
   }
 
   told + replies.map(reply => "{reply.status()} {reply.body}")
@@ -1816,13 +1656,13 @@ type Deed =
 fn Crew.carry_out(self, deed: Deed, test_path: Str) -> Reply {
   match deed {
     :restake => @restake(test_path, [10_000, 30_000])
-    :peek => @report(test_path, 1, 6)
-    :win => @report(test_path, 2, 9)
+    :peek => @report(test_path, 1, (50, 60))
+    :win => @report(test_path, 2, (100, 180))
     :void => @void(test_path)
     :cancel => @cancel(@stake([5_000]))
     :stop => {
       hopeless = @stake([1_000, 1_000])
-      _ = @report(hopeless, 1, 3)
+      _ = @report(hopeless, 1, (50, 30))
       @stop(hopeless)
     }
     :spend_the_rest => @try_stake([@budget()])
@@ -1857,7 +1697,7 @@ test "someone who was dismissed can't get an old reply by repeating a request" {
 
     expect red.analyst.delete(membership).status() == 204
     repeated = keyed.try_stake([5_000])
-    expect repeated.status() == 409 and not repeated.contains("red button")
+    expect is_conflict(repeated, "already_done") and not repeated.contains("red button")
     expect red.budget() == 95_000
   })
 }
