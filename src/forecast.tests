@@ -1,5 +1,5 @@
 import random
-import ./helpers { counts, likely_buyers }
+import ./helpers { counts, likely_buyers, pick }
 
 // Each look that's still to come is given as its visitors and its stake. If there are counts, they
 // were reported at a look before those.
@@ -71,8 +71,6 @@ fn Case.error_from(self, real: [F64]) -> F64 {
   for i, look in shown.looks { worst = max(worst, (F64(look.chance) - 1e6 * real[i]).abs()) }
   worst
 }
-
-fn pick(edit rng: random.Rng, choices: [Int]) -> Int { choices[rng.below(choices.size)] }
 
 // A close race, in which each arm expects `buyers` new buyers and non-buyers or more by the first
 // look. Later ones may follow after a single visitor, and the arms may start out unequal.

@@ -1,4 +1,9 @@
+import random
 import ./evidence { Arm, Counts }
+
+pub fn pick<T: Copy + Owned>(edit rng: random.Rng, choices: [T]) -> T {
+  choices[rng.below(choices.size)]
+}
 
 // Each arm is given as its visitors and its purchases.
 pub fn counts(control: (Int, Int), variant: (Int, Int)) -> Counts {

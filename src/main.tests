@@ -1,16 +1,13 @@
-// These tests run the real server on a simulated network, disk and clock.
+// A scene runs the real server on a simulated network, disk and clock. scenes/ has a file of them
+// for each subject.
 import json
 import random
 import tasks
-import server/access_test { Customer }
-import server/request_search
 import server/scenarios {
-  HostProcess, Reply, TestClient, anonymous, as_user, count_writes_containing, kill, power_loss,
-  run_command, close, listen_at, send_sigterm, set_disk_fault, start, start_command,
+  HostProcess, Reply, TestClient, anonymous, as_user, close, count_writes_containing, kill,
+  listen_at, power_loss, run_command, send_sigterm, set_disk_fault, start, start_command,
 }
-import server/two_worlds
-import ./helpers { counts }
-import ./model { Ledger, Showing }
+import ./helpers { counts, pick }
 import ./scenes/crew {
   Crew, appoint, bad_rates, change_password, experiment_json, join, log_in, looks_json, new_account,
   new_crew, new_session, token_status, usual_rates,
@@ -81,25 +78,6 @@ test "an analyst sets a team's total grant, and it survives a crash" {
     kill()
     start([])
     expect red.budget() == 150_000
-  })
-}
-
-test "an outsider who tries to change a grant or a role gets 403, whether or not the team exists" {
-  with_server(() => {
-    (red, blue) = (new_crew("red"), new_crew("blue"))
-    member = log_in("red-manager").text_at("id")
-    [real, made_up] = [red.path[..], "/teams/none"].map(team => {
-      replies = [
-        blue.manager.put("{team}/grant", `{"granted":900000}`),
-        blue.manager.put("{team}/members/{member}", `{"role":"pipeline"}`),
-        blue.manager.delete("{team}/members/{member}"),
-      ]
-
-      expect replies.all(reply => reply.status() == 403)
-      replies.map(reply => reply.body)
-    }) else panic("there are two")
-
-    expect real == made_up
   })
 }
 
@@ -1425,279 +1403,5 @@ test "whatever fails, a server that was told to remove an analyst never serves t
 
     expect reply.end is not :status(200)
     expect is_shut_out(ada, "ada")
-  })
-}
-
-// A team on the server, the paths of its experiments, and what the model says of it.
-data Modeled { crew: Crew, ledger: Ledger, paths: List<Text> = [] }
-
-fn pick<T: Copy + Owned>(edit rng: random.Rng, choices: [T]) -> T {
-  choices[rng.below(choices.size)]
-}
-
-// Sends one request, and expects the answer that the model gives. Returns its error code.
-fn Modeled.step(edit self, edit rng: random.Rng) -> Text {
-  // These are either side of the model's p-values, the ceiling and what the team can afford.
-  amounts = [
-    293,
-    294,
-    4_645,
-    4_646,
-    36_616,
-    36_617,
-    100_000,
-    100_001,
-    max(@ledger.budget(), 1),
-    @ledger.budget() + 1,
-  ]
-  stakes = List.filled_by(pick(edit rng, [1, 2, 2, 2]), _ => min(pick(edit rng, amounts), 500_000))
-  which = max(@paths.size - 1 - rng.below(2), 0)
-  (expected, reply) = match if @paths.is_empty() { 0 } else { rng.below(13) } {
-    0 | 1 => (@ledger.stake(stakes), @crew.try_stake(stakes))
-    2 => (@ledger.restake(which, stakes), @crew.restake(@paths[which], stakes))
-    3 => (@ledger.cancel(which), @crew.cancel(@paths[which]))
-    4 => {
-      granted =
-        max(@ledger.granted - @ledger.budget() + pick(edit rng, [-1, 0, 200_000, 400_000]), 0)
-      body = json.object().put("granted", granted).finish()
-      (@ledger.grant(granted), @crew.analyst.put("{@crew.path}/grant", body))
-    }
-    5 => (@ledger.stop(which), @crew.stop(@paths[which]))
-    6 => (@ledger.void(which), @crew.void(@paths[which]))
-    else => {
-      due = min(@ledger.trials[which].seen.size + 1, 2)
-      (look, showing) = (pick(edit rng, [1, 2, due, due]), pick(edit rng, Showing.all))
-      verdict = @crew.report(@paths[which], look, (50 * look, 10 * showing.percent * look))
-      if verdict.status() == 200 {
-        expect verdict.body == @crew.manager.get("{@paths[which]}/looks/{look}").body
-      }
-
-      (@ledger.report(which, look, showing), verdict)
-    }
-  }
-
-  expect expected == if reply.status() < 300 { "" } else { reply.text_at("error") }
-  if reply.status() == 201 {
-    @paths.push("{@crew.path}/experiments/{reply.text_at("id")}")
-  }
-
-  expected
-}
-
-fn Modeled.expect_all_to_agree(self) {
-  listed = @crew.manager.get("{@crew.path}/experiments?limit=200")
-  expect listed.int_at("items.size") == @ledger.trials.size
-  for i, trial in @ledger.trials {
-    shown = @crew.pipeline.get(@paths[i])
-    expect shown.body == listed.json_at("items.{i}")
-    expect shown.text_at("status") == trial.status() and shown.int_at("stake") == trial.stakes.sum()
-    expect shown.int_at("reward") == @ledger.reward(trial)
-    expect @crew.manager.get("{@paths[i]}/looks/{trial.seen.size + 1}").status() == 404
-    for at, showing in trial.seen {
-      look = @crew.manager.get("{@paths[i]}/looks/{at + 1}")
-      expect look.text_at("verdict") == trial.verdict(at)
-      expect look.int_at("p_value") == showing.p_values[at]
-        and look.int_at("stake") == trial.stakes[at]
-      expect look.int_at("reward")
-        == if trial.verdict(at) == "win" { @ledger.reward(trial) } else { 0 }
-      expect look.int_at("budget") == @ledger.budget()
-    }
-  }
-}
-
-// Plays two teams against the model, and returns the error codes that came up.
-fn play_against_model(seed: u64, steps: Int) -> Set<Text> {
-  var rng = random.new(seed), codes = Set<Text>()
-  var teams = [("red", 99), ("blue", 33)].map(((name, reward_percent)) => Modeled {
-    crew: new_crew(name, reward_percent: reward_percent),
-    ledger: Ledger { granted: 100_000, reward_percent },
-  })
-
-  for _ in 0..steps {
-    codes.add(teams[rng.below(2)].step(edit rng))
-    if rng.below(40) == 0 {
-      kill()
-      start([])
-    }
-
-    for team in teams { expect team.crew.budget() == team.ledger.budget() }
-  }
-
-  for team in teams { team.expect_all_to_agree() }
-  codes
-}
-
-test "the server agrees with a plain model, through restarts" (seed: u8) {
-  set_time_limit(5m)
-  with_server(() => { _ = play_against_model(u64(seed), 60) })
-}
-
-test "a long run against the model meets each of its refusals" {
-  with_server(() => {
-    expect play_against_model(1, 600).keys().sorted().join(" ").trim()
-      == "already_reported already_spent already_won bad_request canceled counts_fell not_found "
-        + "not_running not_won out_of_order over_budget stake_locked stopped"
-  })
-}
-
-// The next two tests find each route by themselves. If one can't make a request work, send that
-// route one here.
-fn set_up_customer(name: Str) -> Customer {
-  var crew = new_crew(name)
-  password = "{name}-pipeline password"
-  crew.pipeline = crew.pipeline.with_login(change_password(crew.pipeline, password, password))
-  (spare, membership) = appoint(crew.analyst, crew.path, "{name}-spare", "manager")
-  _ = crew.cancel(crew.stake([5_000]))
-  _ = crew.restake(crew.stake([5_000]), [10_000, 30_000])
-  won = crew.stake([10_000, 30_000])
-  _ = (crew.report(won, 1, (50, 60)), crew.report(won, 2, (100, 180)))
-  voided = crew.stake([1_000])
-  _ = (crew.report(voided, 1, (50, 90)), crew.void(voided))
-  stopped = crew.stake([1_000, 1_000])
-  _ = (crew.report(stopped, 1, (50, 60)), crew.stop(stopped))
-  _ = (crew.forecast(crew.stake([1_000])), crew.design("looks=2"))
-  _ = crew.manager.get("{crew.path}/estimate?visitors=1000&baseline=50000")
-  Customer {
-    people: [crew.manager, crew.pipeline],
-    staff: [crew.analyst],
-    staff_only: [
-      "POST /teams",
-      "PUT /teams/:team/grant",
-      "PUT DELETE /teams/:team/members/:member",
-      "POST /teams/:team/experiments/:id/void",
-    ],
-    refused: [
-      (crew.pipeline, "POST /teams/:team/experiments"),
-      (crew.pipeline, "PUT /teams/:team/experiments/:id/looks"),
-      (crew.pipeline, "POST /teams/:team/experiments/:id/cancel"),
-      (crew.pipeline, "POST /teams/:team/experiments/:id/stop"),
-      (crew.manager, "PUT /teams/:team/experiments/:id/looks/:look"),
-    ],
-    leavers: [(spare, crew.analyst.new_request("DELETE", membership, ""))],
-  }
-}
-
-test "each route keeps teams apart" {
-  set_time_limit(5m)
-  access_test.run(with_server, set_up_customer)
-}
-
-test "no sequence of requests breaks a rule" (seed: request_search.Seed) {
-  set_time_limit(5m)
-  request_search.run(with_server, seed, set_up_customer)
-}
-
-// This finds each route by itself. It tries every combination of the scene's ids and numbers as
-// their inputs, and a scene with results in it doesn't finish. The next test has a fuller one.
-test "no route tells an outsider that we've staked" {
-  set_time_limit(10m)
-  two_worlds.run(with_server, worlds => {
-    (red, joined) = (new_crew("red"), new_account("sam"))
-    sam = joined.with_login(change_password(joined, "sam password", "sam password"))
-    staked = worlds.secretly(owner: red.manager, outsiders: [sam], () => red.try_stake([1_000]))
-    for action in ["stop", "void"] {
-      _ = sam.post("{red.path}/experiments/{staked.text_at("id")}/{action}", "")
-    }
-  })
-}
-
-// Every page of a list, one item at a time.
-fn pages(client: TestClient, path: Str) -> List<Text> {
-  var bodies = List<Text>(), from = ""
-  loop {
-    page = client.get("{path}?limit=1&from={from}")
-    bodies.push(page.body)
-    if page.json_at("next") == "null" { return bodies }
-    from = page.text_at("next")
-  }
-}
-
-// All that a crew is told of their own team, and by trying each route on the experiment `id` of the
-// team at `other_path`.
-fn Crew.all_told(self, other_path: Str, id: Str) -> List<Text> {
-  var told = List<Text>()
-  for list in ["/teams", "{@path}/members", "{@path}/experiments"] {
-    told.append(pages(@manager, list))
-  }
-
-  intruders = Crew { ..self, path: other_path }
-  var replies: List<Reply> = [
-    intruders.try_stake([1]),
-    intruders.try_stake([100_000]),
-    intruders.try_stake([1_000_000]),
-    intruders.design("looks=2"),
-    @design("looks=2"),
-  ]
-  for team in [@path[..], other_path] {
-    path = "{team}/experiments/{id}"
-    estimate = "{team}/estimate?visitors=1000&baseline=50000"
-    for asked in [team, "{team}/members", "{team}/experiments", estimate, path, "{path}/looks/1"] {
-      replies.push(@manager.get(asked))
-    }
-
-    replies.extend([@forecast(path), @manager.post("{path}/void", "")])
-    replies.extend([@restake(path, [1]), @cancel(path), @stop(path), @report(path, 1, (50, 60))])
-  }
-
-  told + replies.map(reply => "{reply.status()} {reply.body}")
-}
-
-type Deed =
-  | restake
-  | peek
-  | win
-  | void
-  | cancel
-  | stop
-  | spend_the_rest
-  | get_a_grant
-  | get_a_member
-
-fn Crew.carry_out(self, deed: Deed, test_path: Str) -> Reply {
-  match deed {
-    :restake => @restake(test_path, [10_000, 30_000])
-    :peek => @report(test_path, 1, (50, 60))
-    :win => @report(test_path, 2, (100, 180))
-    :void => @void(test_path)
-    :cancel => @cancel(@stake([5_000]))
-    :stop => {
-      hopeless = @stake([1_000, 1_000])
-      _ = @report(hopeless, 1, (50, 30))
-      @stop(hopeless)
-    }
-    :spend_the_rest => @try_stake([@budget()])
-    :get_a_grant => @analyst.put("{@path}/grant", `{"granted":2000000}`)
-    :get_a_member => appoint(@analyst, @path, "sam", "manager").0.get(test_path)
-  }
-}
-
-test "nothing that we do changes another team's lists, pages or refusals" {
-  with_server(() => {
-    // Their rows are stored on either side of ours.
-    (blue, red, green) = (new_crew("blue"), new_crew("red"), new_crew("green"))
-    outsiders = [blue, green]
-    for crew in outsiders { _ = (crew.stake([5_000]), crew.stake([5_000])) }
-
-    // They can't even tell our team and experiment from ones that don't exist.
-    at_first = outsiders.map(crew => crew.all_told("/teams/none", "none"))
-    id = red.try_stake([10_000]).text_at("id")
-    for deed in Deed.all {
-      expect red.carry_out(deed, "{red.path}/experiments/{id}").status() is 200 | 201
-      expect outsiders.map(crew => crew.all_told(red.path, id)) == at_first
-    }
-  })
-}
-
-test "someone who was dismissed can't get an old reply by repeating a request" {
-  with_server(() => {
-    red = new_crew("red")
-    (sam, membership) = appoint(red.analyst, red.path, "sam", "manager")
-    keyed = Crew { ..red, manager: sam.with_header("idempotency-key", "first test") }
-    expect keyed.try_stake([5_000]).contains("red button")
-
-    expect red.analyst.delete(membership).status() == 204
-    repeated = keyed.try_stake([5_000])
-    expect is_conflict(repeated, "already_done") and not repeated.contains("red button")
-    expect red.budget() == 95_000
   })
 }

@@ -1,5 +1,5 @@
-// One team, as SPEC.md and NOTES.md describe it, for main.tests to compare the server with. It uses
-// none of the server's code, and works the budget out afresh each time.
+// One team, as SPEC.md and NOTES.md describe it, for against_model.tests to compare the server
+// with. It uses none of the server's code, and works the budget out afresh each time.
 
 // The variant's purchase rate. The control's is always 5%. Its p-values, at 1,000 visitors in an
 // arm and at 2,000, were worked out separately.
