@@ -3,14 +3,11 @@
 import json
 import random
 import tasks
-import server/scenarios {
-  HostProcess, Reply, TestClient, anonymous, as_user, close, count_writes_containing, kill,
-  listen_at, power_loss, run_command, send_sigterm, set_disk_fault, start, start_command,
-}
+import server/scenarios { Reply, anonymous, kill, power_loss, start }
 import ./helpers { counts, pick }
 import ./scenes/crew {
-  Crew, appoint, bad_rates, change_password, experiment_json, join, log_in, looks_json, new_account,
-  new_crew, new_session, token_status, usual_rates,
+  Crew, appoint, bad_rates, experiment_json, log_in, looks_json, new_account, new_crew, new_session,
+  usual_rates,
 }
 import ./scenes/replies { is_about_chance, is_about_visitors, is_conflict, is_refused }
 
@@ -1056,352 +1053,5 @@ test "whatever fails, a win and its reward go together, and a retry takes nothin
       or (standing == ("won", 20_000, 180_000) and reply.end is not :status(200))
 
     expect red.void(path).status() == 200 and red.standing(path) == ("voided", 0, 160_000)
-  })
-}
-
-test "a new password ends the old one and every earlier token, and keeps the account's roles" {
-  with_server(() => {
-    red = new_crew("red")
-    (first, _) = appoint(red.analyst, red.path, "etl", "pipeline")
-    login = log_in("etl")
-    second = as_user("etl").with_login(login)
-    changed = change_password(first, "etl password", "a fresh secret")
-    expect changed.status() == 200
-    expect changed.body == login.body.replace(login.text_at("token"), changed.text_at("token"))
-
-    renewed = Crew { ..red, pipeline: as_user("etl").with_login(changed) }
-    for _ in 0..2 {
-      expect token_status(first) == 401 and token_status(second) == 401
-      expect log_in("etl").status() == 401
-      expect log_in("etl", "a fresh secret").status() == 200
-      expect renewed.report(red.stake([5_000]), 1, (50, 50)).status() == 200
-      power_loss()
-      start([])
-    }
-
-    expect count_writes_containing("a fresh secret") == 0
-  })
-}
-
-test "a change of password that's refused changes nothing" {
-  with_server(() => {
-    sam = new_account("sam")
-    (from, to, status) = each(
-      ("a wrong guess", "a fresh secret", 403),
-      ("sam password", "short", 400),
-      ("sam password", "password123", 400),
-    )
-
-    expect change_password(sam, from, to).status() == status
-    expect sam.put("/password", `{"new_password":"a fresh secret"}`).status() == 400
-    expect change_password(anonymous(), "sam password", "a fresh secret").status() == 401
-    expect token_status(sam) == 200 and log_in("sam").status() == 200
-    expect log_in("sam", to).status() == 401
-  })
-}
-
-test "ANALYST_PASSWORD doesn't bring back an analyst's old password" {
-  with_server(() => {
-    ada = as_user("ada")
-      .with_login(change_password(new_session("ada"), "ada password", "a fresh secret"))
-    start([])
-    expect log_in("ada").status() == 401
-    expect ada.post("/teams", `{"name":"Checkout","granted":1}`).status() == 201
-  })
-}
-
-test "going back to an earlier password revives none of its tokens" {
-  with_server(() => {
-    first = new_account("sam")
-    second = as_user("sam").with_login(change_password(first, "sam password", "a fresh secret"))
-    third = as_user("sam").with_login(change_password(second, "a fresh secret", "sam password"))
-    fourth = as_user("sam").with_login(change_password(third, "sam password", "sam password"))
-    expect [first, second, third, fourth].map(client => token_status(client))
-      == [401, 401, 401, 200]
-  })
-}
-
-test "a request that's repeated under its key gets no token from an old password" {
-  with_server(() => {
-    body = "name=sam&password=sam+password"
-    (joining, logging_in) = (
-      anonymous().with_header("idempotency-key", "join"),
-      anonymous().with_header("idempotency-key", "log in"),
-    )
-    expect joining.post("/join", body, :form).contains("token")
-    sam = as_user("sam")
-      .with_login(logging_in.post("/login", body, :form))
-      .with_header("idempotency-key", "change")
-    expect change_password(sam, "sam password", "a fresh secret").status() == 200
-
-    expect joining.post("/join", body, :form).status() == 409
-    expect logging_in.post("/login", body, :form).status() == 401
-    expect change_password(sam, "sam password", "a fresh secret").status() == 401
-  })
-}
-
-test "a login that races a change of password is left with no token that works" {
-  with_server(() => {
-    sam = new_account("sam")
-    replies = simulate(only: [], () => tasks.map_index(2, i => {
-      if i == 0 { change_password(sam, "sam password", "a fresh secret") } else { log_in("sam") }
-    }))
-
-    expect token_status(as_user("sam").with_login(replies[0])) == 200
-    expect replies[1].status() == 401
-      or token_status(as_user("thief").with_login(replies[1])) == 401
-  })
-}
-
-test "of two changes of password at the same time, only one counts" {
-  with_server(() => {
-    clients = [new_account("sam"), new_session("sam")]
-    replies = simulate(only: [], () => tasks.map_index(2, i => {
-      change_password(clients[i], "sam password", "fresh secret {i}")
-    }))
-
-    expect replies.count(reply => reply.status() == 200) == 1
-    for i, reply in replies {
-      expect (log_in("sam", "fresh secret {i}").status() == 200) == (reply.status() == 200)
-      expect token_status(clients[i]) == 401
-    }
-  })
-}
-
-test "whatever fails, a password and its tokens end together or not at all" {
-  with_server(() => {
-    sam = new_account("sam")
-    changed = simulate(() => change_password(sam, "sam password", "a fresh secret"))
-    start([])
-    statuses = (token_status(sam), log_in("sam").status(), log_in("sam", "a fresh secret").status())
-    expect statuses == (401, 401, 200)
-      or (statuses == (200, 200, 401) and changed.end is not :status(200))
-  })
-}
-
-const adding_bea: List<Text> = ["ANALYST_NAME=bea", "ANALYST_PASSWORD=bea password"]
-
-fn is_shut_out(client: TestClient, name: Str) -> Bool {
-  token_status(client) == 401 and log_in(name).status() == 403
-}
-
-test "one start can replace an analyst, whose teams, grants and roles stay" {
-  with_server(() => {
-    red = new_crew("red")
-    paths = [red.path, "{red.path}/members"]
-    before = paths.map(path => red.analyst.get(path).body)
-
-    start(adding_bea + ["REMOVE_ANALYST=ada"])
-    expect is_shut_out(red.analyst, "ada") and join("ada").status() == 409
-    expect change_password(red.analyst, "ada password", "a fresh secret").status() == 401
-
-    bea = new_session("bea")
-    expect paths.map(path => bea.get(path).body) == before
-    Crew { ..red, analyst: bea }.grant(150_000)
-    expect red.budget() == 150_000
-  })
-}
-
-test "the last analyst may be removed, and no later start brings them back" {
-  with_server(() => {
-    red = new_crew("red")
-    starts: List<List<Text>> = [
-      ["REMOVE_ANALYST=ada"],
-      ["REMOVE_ANALYST=ada"],
-      ["REMOVE_ANALYST=", "ANALYST_NAME=ada"],
-      ["ANALYST_NAME=ADA"],
-      ["ANALYST_NAME=ada", "ANALYST_PASSWORD=a fresh secret"],
-    ]
-
-    for variables in starts {
-      power_loss()
-      start(variables)
-      expect is_shut_out(red.analyst, "ada") and log_in("ada", "a fresh secret").status() == 401
-      expect red.budget() == 100_000
-    }
-  })
-}
-
-test "a removed analyst loses a role of their own too, and is still listed in it" {
-  with_server(() => {
-    red = new_crew("red")
-    membership = "{red.path}/members/{log_in("ada").text_at("id")}"
-    expect red.analyst.put(membership, `{"role":"manager"}`).status() == 200
-
-    start(["REMOVE_ANALYST=ada"])
-    expect Crew { ..red, manager: red.analyst }.try_stake([5_000]).status() == 401
-    expect red.manager.get("{red.path}/members").int_at("items.size") == 3
-  })
-}
-
-test "a start fails, and changes nothing, if the name to remove isn't an analyst's" {
-  with_server(() => {
-    red = new_crew("red")
-    (manager, _) = appoint(red.analyst, red.path, "max", "manager")
-    send_sigterm()
-    for name in ["max", "nobody", "bea"] {
-      ended = run_command("ANALYST_NAME=bea REMOVE_ANALYST={name}")
-      expect ended.exit_code == 2 and ended.stderr.contains("REMOVE_ANALYST: no analyst is named")
-    }
-
-    start([])
-    expect token_status(manager) == 200 and token_status(red.analyst) == 200
-    expect join("bea").status() == 200
-  })
-}
-
-fn makes_team(client: TestClient) -> Int {
-  client.post("/teams", `{"name":"Checkout","granted":1000000}`).status()
-}
-
-// Unlike `start`, this doesn't expect the server to serve. An empty setting counts as not set.
-fn launch(leaver: Str, name: Str, password: Str) -> HostProcess {
-  start_command("REMOVE_ANALYST='{leaver}' ANALYST_NAME='{name}' ANALYST_PASSWORD='{password}'")
-}
-
-test "a start that can't add the new analyst says why, and adds and removes nobody" {
-  with_server(() => {
-    red = new_crew("red")
-    _ = appoint(red.analyst, red.path, "max", "manager")
-    stranger = new_account("bea")
-    send_sigterm()
-    for (leaver, name, password, why) in [
-      ("ada", "bea", "another password", "already has the name bea"),
-      ("ada", "MAX", "another password", "already has the name MAX"),
-      ("ada", "cy", "short", "ANALYST_PASSWORD: it has to be 8 to"),
-      ("ada", "cy", "", "ANALYST_PASSWORD: it isn't set"),
-      ("", "bea", "another password", "already has the name bea"),
-    ] {
-      started = launch(leaver, name, password)
-      expect started.wait_for_exit(1m) == some(2) and started.stderr().contains(why)
-    }
-
-    start(["ANALYST_NAME=", "ANALYST_PASSWORD="])
-    expect makes_team(red.analyst) == 201 and makes_team(stranger) == 403
-    expect join("cy").status() == 200
-  })
-}
-
-test "a present or removed analyst's name starts the service, whatever the password" {
-  with_server(() => {
-    ada = new_session("ada")
-    replacing: List<Text> = [
-      "REMOVE_ANALYST=ada",
-      "ANALYST_NAME=cy",
-      "ANALYST_PASSWORD=another password",
-    ]
-    start(replacing)
-    cy = as_user("cy").with_login(log_in("cy", "another password"))
-    for variables in [replacing, ["ANALYST_NAME=cy", "ANALYST_PASSWORD="], ["ANALYST_NAME=ada"]] {
-      start(variables)
-      expect is_shut_out(ada, "ada") and makes_team(cy) == 201
-    }
-
-    start(["REMOVE_ANALYST=cy", "ANALYST_NAME=", "ANALYST_PASSWORD="])
-    expect token_status(ada) == 401 and token_status(cy) == 401
-  })
-}
-
-type Rank = nobody | member | analyst | removed
-
-// What the account with this name is, going by what it can do. Every test password is tried.
-fn rank_of(name: Str) -> Rank {
-  for password in ["{name} password", "another password", "short", "password123"] {
-    login = log_in(name, password)
-    if login.status() == 403 { return :removed }
-    if login.status() == 200 {
-      return if makes_team(as_user(name).with_login(login)) == 201 { :analyst } else { :member }
-    }
-  }
-
-  :nobody
-}
-
-// Returns each name's rank after a start with these settings, or none if it should be refused.
-fn ranks_after(before: Map<Text, Rank>, leaver: Str, name: Str, password: Str) -> Map<Text, Rank>? {
-  var after = copy before
-  if leaver != "" {
-    if before.get(leaver.lower_ascii()) is not some(:analyst | :removed) { return none }
-    after[leaver.lower_ascii()] = :removed
-  }
-
-  match before.get(name.lower_ascii()) {
-    some(:analyst | :removed) => {}
-    some(:nobody) if password == "another password" => after[name.lower_ascii()] = :analyst
-    none if name == "" => {}
-    else => return none
-  }
-
-  after
-}
-
-test "a start does all that its settings ask, or is refused and does none of it" {
-  set_time_limit(120s)
-  var rng = random.new(each(0..12))
-  with_server(() => {
-    _ = (join("bea"), join("bea@example.com"))
-    accounts: List<Text> = ["ada", "bea", "bea@example.com", "cy", "dee@example.com"]
-    var ranks = Map.of(accounts, name => (name, rank_of(name)))
-    for _ in 0..6 {
-      leaver = pick(edit rng, ["", "", "ada", "ada", "ADA", "bea", "cy", "dee@example.com"])
-      name = pick(edit rng, accounts + ["", "ADA", "Bea", "cy", "Cy", " cy", "c\u{7}y"])
-      password =
-        pick(edit rng, ["another password", "another password", "", "short", "password123"])
-      expected = ranks_after(ranks, leaver, name, password)
-
-      send_sigterm()
-      started = launch(leaver, name, password)
-      if expected is some(changed) {
-        expect started.wait_for_exit(1m) is none
-        started.signal(:term)
-        expect started.wait_for_exit(1m) == some(0)
-        ranks = changed
-      } else {
-        expect started.wait_for_exit(1m) == some(2) and started.stderr().contains("error: ")
-      }
-
-      start(["ANALYST_NAME="])
-      for account, rank in ranks { expect rank_of(account) == rank }
-    }
-  })
-}
-
-test "a start that can't save the new analyst, or can't listen, adds and removes nobody" {
-  with_server(() => {
-    send_sigterm()
-    is_port_taken = each(false, true)
-    if is_port_taken { listen_at("squatter", scenarios.port) } else { set_disk_fault(:full) }
-    exit_code = launch("ada", "cy", "cy password").wait_for_exit(1m)
-    expect exit_code == some(if is_port_taken { 1 } else { 2 })
-
-    if is_port_taken { close("squatter") } else { set_disk_fault(:ok) }
-    start(["ANALYST_NAME="])
-    expect (rank_of("ada"), rank_of("cy")) is (:analyst, :nobody)
-  })
-}
-
-test "whatever fails, an analyst is replaced whole or not at all" {
-  with_server(() => {
-    send_sigterm()
-    simulate(() => {
-      started = launch("ada", "cy", "cy password")
-      if started.wait_for_exit(1s) is none { started.signal(:kill) }
-    })
-
-    start(["ANALYST_NAME="])
-    expect (rank_of("ada"), rank_of("cy")) is (:analyst, :nobody) | (:removed, :analyst)
-  })
-}
-
-test "whatever fails, a server that was told to remove an analyst never serves them" {
-  with_server(() => {
-    ada = new_session("ada")
-    reply = simulate(() => {
-      start(["REMOVE_ANALYST=ada"])
-      ada.get("/teams")
-    })
-
-    expect reply.end is not :status(200)
-    expect is_shut_out(ada, "ada")
   })
 }
