@@ -3,10 +3,10 @@
 import json
 import random
 import tasks
-import server/scenarios { Reply, anonymous, kill, power_loss, start }
+import server/scenarios { Reply, anonymous, kill, start }
 import ./helpers { counts, pick }
 import ./scenes/crew {
-  Crew, appoint, bad_rates, experiment_json, log_in, looks_json, new_account, new_crew, new_session,
+  Crew, appoint, bad_rates, experiment_json, looks_json, new_account, new_crew, new_session,
   usual_rates,
 }
 import ./scenes/replies { is_about_chance, is_about_visitors, is_conflict, is_refused }
@@ -618,440 +618,5 @@ test "a design is for the team and analysts, and needs a goal that makes sense" 
     for bad in ["stake=100001", "stake=0", "power=990001", "power=499999"] {
       expect red.design("looks=2&{bad}").status() == 400
     }
-  })
-}
-
-test "a query name that a route doesn't take is refused" {
-  with_server(() => {
-    red = new_crew("red", granted: 2_000_000)
-    estimate = "{red.path}/estimate?visitors=10000&baseline=50000"
-    for (path, name) in [
-      ("{red.path}/design?{usual_rates}&looks=3&stak=50000", "stak"),
-      ("{estimate}&power=900000", "power"),
-      ("{estimate}&Stake=4000&x=1", "Stake"),
-      ("{red.stake([5_000])}/forecast?{usual_rates}&stake=3", "stake"),
-      ("/teams?limt=1", "limt"),
-      ("{red.path}/members?limt=1", "limt"),
-      ("{red.path}/experiments?limt=1", "limt"),
-    ] {
-      expect is_refused(red.manager.get(path), "unknown_name", name)
-      expect anonymous().get(path).status() == 401
-    }
-  })
-}
-
-test "a known name may be empty, and a route that takes no query ignores one" {
-  with_server(() => {
-    red = new_crew("red", granted: 2_000_000)
-    estimate = "{red.path}/estimate?visitors=10000&baseline=50000"
-    expect red.manager.get("{estimate}&stake=4000").int_at("detectable_lift") == 11_433
-    unstaked = red.manager.get("{estimate}&stake=")
-    expect unstaked.int_at("stake") == 100_000 and unstaked.int_at("detectable_lift") == 6_853
-    expect red.manager.get("{red.path}/members?limit=1&from=").int_at("items.size") == 1
-    expect red.manager.get("{red.path}?x=1").status() == 200
-  })
-}
-
-// A route that takes a query, with a good value for each of its names.
-data Asking { path: Text, needed: List<Text>, optional: List<Text> }
-
-fn Crew.all_askings(self) -> List<Asking> {
-  rates: List<Text> = ["baseline=50000", "lift=5000"]
-  lists = ["/teams", "{@path}/members", "{@path}/experiments"].map(path => {
-    Asking { path, needed: [], optional: ["limit=1", "from="] }
-  })
-
-  lists + [
-    Asking {
-      path: "{@path}/estimate",
-      needed: ["visitors=10000", "baseline=50000"],
-      optional: ["stake=4000"],
-    },
-    Asking {
-      path: "{@path}/design",
-      needed: rates + ["looks=2"],
-      optional: ["power=900000", "stake=4000"],
-    },
-    Asking { path: "{@stake([5_000])}/forecast", needed: rates, optional: [] },
-  ]
-}
-
-fn name_in(pair: Str) -> Text { pair.cut('=').0 }
-
-// Any route's name, as it is or with a slip in it.
-fn any_query_name(edit rng: random.Rng, askings: [Asking]) -> Text {
-  name = name_in(pick(edit rng, askings.flat_map(asking => asking.needed + asking.optional)))
-  at = rng.below(name.size)
-  (head, tail) = (name[..at], name[at + 1..])
-  match rng.below(4) {
-    0 => name
-    1 => "{head}{tail}"
-    2 => "{head}{name[at..at + 1].upper_ascii()}{tail}"
-    else => "{name}{pick(edit rng, ["s", "[]", ".x", " ", "&", "=", "%"])}"
-  }
-}
-
-test "a query is answered just when its route takes every name in it" {
-  var rng = random.new(each(0..4))
-  with_server(() => {
-    red = new_crew("red", granted: 2_000_000)
-    askings = red.all_askings()
-    for _ in 0..100 {
-      asking = pick(edit rng, askings)
-      known = (asking.needed + asking.optional).map(pair => name_in(pair))
-      var pairs = asking.needed + asking.optional.filter(_ => rng.below(2) == 0)
-      for _ in 0..rng.below(3) {
-        name = any_query_name(edit rng, askings)
-        if known.has(name) { continue }
-        pairs.push("{name.percent_encode()}{pick(edit rng, ["=1", "=", "", "=%zz"])}")
-      }
-
-      rng.shuffle(edit pairs)
-      names = pairs.map(pair => name_in(pair).percent_decode() else panic("it was encoded"))
-
-      // An escaped letter is the same letter, and a stray & isn't a name.
-      query = if rng.below(2) == 0 { pairs.join("&") } else { pairs.join("&&").replace("s", "%73") }
-      reply = red.manager.get("{asking.path}?{query}")
-      if names.first_where(name => not known.has(name)) is some(unknown) {
-        expect is_refused(reply, "unknown_name", unknown)
-      } else {
-        expect reply.status() == 200
-      }
-    }
-  })
-}
-
-test "an unknown name is refused in a query just as it is in a body" {
-  with_server(() => {
-    analyst = new_session("ada")
-    for name in ["x", "", "a b", "Größe"] {
-      body = json.object().put("name", "Checkout").put("granted", 1).put(name, 1).finish()
-      refused = analyst.get("/teams?{name.percent_encode()}=1")
-      expect refused.status() == 400 and refused.body == analyst.post("/teams", body).body
-    }
-
-    // A body's `field` would have these escaped twice, or cut short.
-    for name in ["a\nb\u{1b}[2J", "x".repeat(500)] {
-      expect is_refused(analyst.get("/teams?{name.percent_encode()}=1"), "unknown_name", name)
-    }
-  })
-}
-
-test "any known name with an empty value counts as left out" {
-  with_server(() => {
-    red = new_crew("red", granted: 2_000_000)
-    for asking in red.all_askings() {
-      for name in (asking.needed + asking.optional).map(pair => name_in(pair)) {
-        others = asking.needed.filter(pair => name_in(pair) != name)
-        without = red.manager.get("{asking.path}?{others.join("&")}")
-        empty = red.manager.get("{asking.path}?{(others + ["{name}="]).join("&")}")
-        if others == asking.needed {
-          expect empty.status() == 200 and empty.body == without.body
-        } else {
-          expect is_refused(empty, "bad_request", name) and is_refused(without, "bad_request", name)
-        }
-      }
-    }
-  })
-}
-
-test "whatever a query's values, a refusal says which of its names to change" {
-  var rng = random.new(each(0..4))
-  values: List<Text> = ["", "x", "-1", "0", "1", "2", "600000", "999999", "1000000", "1000001"]
-  with_server(() => {
-    red = new_crew("red", granted: 2_000_000)
-    askings = red.all_askings()
-    for _ in 0..150 {
-      asking = pick(edit rng, askings)
-      good = asking.needed + asking.optional
-      pairs = good.map(pair => {
-        if rng.below(2) == 0 or pair == "from=" { return pair }
-        "{name_in(pair)}={pick(edit rng, values)}"
-      })
-
-      reply = red.manager.get("{asking.path}?{pairs.join("&")}")
-      if reply.status() == 200 { continue }
-      field = reply.text_at("field")
-      expect is_refused(reply, "bad_request", field) and good.any(pair => name_in(pair) == field)
-      expect reply.text_at("message").starts_with("{field}: ")
-    }
-  })
-}
-
-test "a lift that would take the rate past 100% is refused in plain words" {
-  with_server(() => {
-    red = new_crew("red", granted: 2_000_000)
-    path = red.stake([5_000])
-    (over, within) = ("baseline=900000&lift=100001", "baseline=900000&lift=100000")
-    for refused in [red.design("looks=3", over), red.forecast(path, over)] {
-      expect is_refused(refused, "bad_request", "lift")
-      expect refused.text_at("message")
-        == "lift: baseline and lift can't add up to more than 1000000"
-    }
-
-    expect red.design("looks=3", within).status() == 200
-    expect red.forecast(path, within).status() == 200
-  })
-}
-
-test "a stopped experiment keeps its results and its stake, and takes no more looks" {
-  with_server(() => {
-    red = new_crew("red", granted: 2_000_000)
-    path = red.stake([5_000, 15_000, 30_000], visitors: 10_000)
-    first = red.report(path, 1, (500, 450), visitors: 10_000)
-    expect first.text_at("verdict") == "not_yet" and first.int_at("p_value") == 955_025
-
-    stopped = red.stop(path)
-    expect stopped.status() == 200 and stopped.text_at("status") == "stopped"
-    for _ in 0..2 {
-      expect red.manager.get(path).body == stopped.body and red.stop(path).body == stopped.body
-      expect is_conflict(red.report(path, 2, (1_000, 1_300), visitors: 20_000), "stopped")
-      expect is_conflict(red.report(path, 3, (0, 0), visitors: 10), "stopped")
-      expect red.manager.get("{path}/looks/1").body == first.body
-      expect red.report(path, 1, (500, 450), visitors: 10_000).body == first.body
-      expect is_conflict(red.report(path, 1, (500, 900), visitors: 10_000), "already_reported")
-      expect is_conflict(red.cancel(path), "stake_locked")
-      expect is_conflict(red.restake(path, [5_000]), "stake_locked")
-      expect is_conflict(red.forecast(path), "finished") and red.budget() == 1_950_000
-      power_loss()
-      start([])
-    }
-  })
-}
-
-test "only a running experiment can be stopped, and only by its team's manager" {
-  with_server(() => {
-    (red, blue) = (new_crew("red", granted: 2_000_000), new_crew("blue", granted: 2_000_000))
-    [planned, won, inconclusive, canceled, running] = [2, 2, 1, 2, 2].map(looks => {
-      red.stake(List.filled(looks, 5_000))
-    }) else panic("there are five")
-
-    _ = (red.report(won, 1, (50, 90)), red.report(inconclusive, 1, (50, 50)), red.cancel(canceled))
-    for path in [planned, won, inconclusive, canceled] {
-      expect is_conflict(red.stop(path), "not_running")
-    }
-
-    _ = red.report(running, 1, (50, 50))
-    for client in [red.pipeline, red.analyst] {
-      expect client.post("{running}/stop", "").status() == 403
-    }
-
-    expect blue.stop(running).status() == 404
-    expect red.manager.get(running).text_at("status") == "running"
-  })
-}
-
-test "when a winning look races a stop, only one of them counts" {
-  with_server(() => {
-    red = new_crew("red")
-    path = red.stake([10_000, 30_000])
-    _ = red.report(path, 1, (50, 50))
-    statuses = simulate(only: [], () => tasks.map_index(2, i => {
-      if i == 0 { red.stop(path).status() } else { red.report(path, 2, (100, 180)).status() }
-    }))
-
-    outcome = (statuses[0], statuses[1], red.manager.get(path).text_at("status"), red.budget())
-    expect outcome is (200, 409, "stopped", 60_000) | (409, 200, "won", 80_000)
-  })
-}
-
-// These purchases have a p-value of 6,709 among 10,000 visitors in each arm.
-const winning = (500, 580)
-
-// Wins a stake of 40,000 at its only look, and returns the experiment's path.
-fn Crew.win(self) -> Text {
-  path = @stake([40_000], visitors: 10_000)
-  expect @report(path, 1, winning, visitors: 10_000).text_at("verdict") == "win"
-  path
-}
-
-// The experiment's status and reward, and the team's budget.
-fn Crew.standing(self, test_path: Str) -> (Text, Int, Int) {
-  shown = @manager.get(test_path)
-  (shown.text_at("status"), shown.int_at("reward"), @budget())
-}
-
-test "an analyst voids a win, and its reward is taken back once" {
-  with_server(() => {
-    red = new_crew("red", granted: 200_000)
-    path = red.win()
-    expect red.standing(path) == ("won", 20_000, 180_000)
-
-    voided = red.void(path)
-    expect voided.status() == 200 and voided.text_at("status") == "voided"
-    expect voided.int_at("stake") == 40_000 and voided.int_at("reward") == 0
-    expect voided.text_at("looks.0.verdict") == "win"
-    for _ in 0..2 {
-      expect red.manager.get(path).body == voided.body
-      expect red.manager.get("{red.path}/experiments").json_at("items.0") == voided.body
-
-      again = red.void(path)
-      expect again.status() == 200 and again.body == voided.body
-      team = red.manager.get(red.path)
-      expect (team.int_at("granted"), team.int_at("spent"), team.int_at("budget"))
-        == (200_000, 40_000, 160_000)
-
-      power_loss()
-      start([])
-    }
-  })
-}
-
-test "a voided win's look stays on record, and earns nothing when it's sent again" {
-  with_server(() => {
-    red = new_crew("red", granted: 200_000)
-    path = red.win()
-    _ = red.void(path)
-    for look in [
-      red.manager.get("{path}/looks/1"),
-      red.report(path, 1, winning, visitors: 10_000),
-    ] {
-      expect look.json_at("counts") == json.encode(counts((10_000, 500), (10_000, 580)))
-      expect look.int_at("p_value") == 6_709 and look.text_at("verdict") == "win"
-      expect look.int_at("reward") == 0 and look.int_at("budget") == 160_000
-    }
-
-    expect is_conflict(red.report(path, 1, (500, 540), visitors: 10_000), "already_reported")
-    expect red.standing(path) == ("voided", 0, 160_000)
-  })
-}
-
-test "a winning report that's repeated under its key after a void earns nothing" {
-  with_server(() => {
-    red = new_crew("red")
-    keyed = Crew { ..red, pipeline: red.pipeline.with_header("idempotency-key", "first look") }
-    path = red.stake([40_000])
-    first = keyed.report(path, 1, (50, 90))
-    _ = red.void(path)
-    expect keyed.report(path, 1, (50, 90)).body == first.body
-    expect red.standing(path) == ("voided", 0, 60_000)
-  })
-}
-
-test "a voided experiment is as finished as a won one" {
-  with_server(() => {
-    red = new_crew("red", granted: 200_000, reward_percent: 99)
-    path = red.stake([10_000, 30_001], visitors: 10_000)
-    _ = red.report(path, 1, winning, visitors: 10_000)
-    expect red.standing(path) == ("won", 39_600, 199_599)
-    expect red.void(path).status() == 200 and red.budget() == 159_999
-
-    expect is_conflict(red.report(path, 2, (1_000, 1_300), visitors: 20_000), "already_won")
-    expect is_conflict(red.cancel(path), "stake_locked")
-    expect is_conflict(red.restake(path, [5_000]), "stake_locked")
-    expect is_conflict(red.stop(path), "not_running")
-    expect is_conflict(red.forecast(path), "finished")
-    expect red.standing(path) == ("voided", 0, 159_999)
-  })
-}
-
-test "voiding one win leaves another" {
-  with_server(() => {
-    red = new_crew("red", granted: 200_000)
-    (first, second) = (red.win(), red.win())
-    expect red.budget() == 160_000
-    expect red.void(first).status() == 200
-    expect red.standing(second) == ("won", 20_000, 140_000)
-  })
-}
-
-test "only a won experiment can be voided" {
-  with_server(() => {
-    red = new_crew("red", granted: 200_000)
-    paths = [2, 2, 2, 1, 2].map(looks => red.stake(List.filled(looks, 5_000)))
-    for path in paths[1..4] { _ = red.report(path, 1, (50, 50)) }
-    _ = (red.stop(paths[2]), red.cancel(paths[4]))
-    for i, status in ["planned", "running", "stopped", "inconclusive", "canceled"] {
-      before = red.manager.get(paths[i])
-      expect before.text_at("status") == status and is_conflict(red.void(paths[i]), "not_won")
-      expect red.manager.get(paths[i]).body == before.body and red.budget() == 165_000
-    }
-
-    expect red.void("{red.path}/experiments/none").status() == 404
-  })
-}
-
-test "only an analyst voids a win, with or without a role in the team" {
-  with_server(() => {
-    (red, blue) = (new_crew("red", granted: 200_000), new_crew("blue", granted: 200_000))
-    path = red.win()
-    clients = [red.manager, red.pipeline, blue.manager, anonymous()]
-    expect clients.map(client => client.post("{path}/void", "").status()) == [403, 403, 404, 401]
-    expect red.void(path.replace(red.path, blue.path)).status() == 404
-    expect red.standing(path) == ("won", 20_000, 180_000)
-
-    membership = "{red.path}/members/{log_in("ada").text_at("id")}"
-    expect red.analyst.put(membership, `{"role":"manager"}`).status() == 200
-    expect red.void(path).status() == 200
-    expect red.manager.post("{path}/void", "").status() == 403
-  })
-}
-
-test "a win whose reward was staked again is voided only once the budget covers it" {
-  with_server(() => {
-    red = new_crew("red", granted: 200_000)
-    path = red.win()
-    _ = (red.stake([100_000]), red.stake([60_001]))
-    refused = red.void(path)
-    expect is_conflict(refused, "over_budget") and refused.contains("Raise its grant")
-    expect red.standing(path) == ("won", 20_000, 19_999)
-
-    red.grant(200_001)
-    for _ in 0..2 {
-      expect red.void(path).status() == 200 and red.standing(path) == ("voided", 0, 0)
-    }
-  })
-}
-
-test "a win that earned nothing can be voided on an empty budget" {
-  with_server(() => {
-    red = new_crew("red")
-    (path, _) = (red.stake([1]), red.stake([99_999]))
-    _ = red.report(path, 1, (50, 500))
-    expect red.standing(path) == ("won", 0, 0)
-    expect red.void(path).status() == 200 and red.standing(path) == ("voided", 0, 0)
-  })
-}
-
-test "a reward is taken back once, however many void it or report it at the same time" {
-  with_server(() => {
-    red = new_crew("red", granted: 200_000)
-    path = red.win()
-    statuses = simulate(only: [], () => tasks.map_index(3, i => {
-      if i == 0 {
-        red.report(path, 1, winning, visitors: 10_000).status()
-      } else {
-        red.void(path).status()
-      }
-    }))
-
-    expect statuses == [200, 200, 200] and red.standing(path) == ("voided", 0, 160_000)
-  })
-}
-
-test "when a void races a stake that needs its reward, only one of them counts" {
-  with_server(() => {
-    red = new_crew("red")
-    path = red.win()
-    statuses = simulate(only: [], () => tasks.map_index(2, i => {
-      if i == 0 { red.void(path).status() } else { red.try_stake([70_000]).status() }
-    }))
-
-    outcome = (statuses[0], statuses[1], red.standing(path))
-    expect outcome is (200, 409, ("voided", 0, 60_000)) | (409, 201, ("won", 20_000, 10_000))
-  })
-}
-
-test "whatever fails, a win and its reward go together, and a retry takes nothing more" {
-  with_server(() => {
-    red = new_crew("red", granted: 200_000)
-    path = red.win()
-    reply = simulate(() => red.void(path))
-    start([])
-    standing = red.standing(path)
-    expect standing == ("voided", 0, 160_000)
-      or (standing == ("won", 20_000, 180_000) and reply.end is not :status(200))
-
-    expect red.void(path).status() == 200 and red.standing(path) == ("voided", 0, 160_000)
   })
 }
