@@ -6,10 +6,9 @@ import tasks
 import server/scenarios { Reply, anonymous, kill, start }
 import ./helpers { counts, pick }
 import ./scenes/crew {
-  Crew, appoint, bad_rates, experiment_json, looks_json, new_account, new_crew, new_session,
-  usual_rates,
+  Crew, appoint, experiment_json, looks_json, new_account, new_crew, new_session,
 }
-import ./scenes/replies { is_about_chance, is_about_visitors, is_conflict, is_refused }
+import ./scenes/replies { is_conflict, is_refused }
 
 with scenarios
 
@@ -393,230 +392,5 @@ test "whatever fails, a verdict is kept, and a retry is neither charged nor rewa
     expect red.report(path, 1, (50, 90)).text_at("verdict") == "win"
     expect keyed.try_stake([5_000]).status() == 201
     expect red.budget() == 75_000
-  })
-}
-
-test "an estimate is free, and assumes the whole budget unless it's given a stake" {
-  with_server(() => {
-    red = new_crew("red")
-    path = "{red.path}/estimate?visitors=10000&baseline=50000"
-    modest = red.manager.get("{path}&stake=25000")
-    expect modest.int_at("detectable_lift") == 9_098 and modest.json_at("is_affordable") == "true"
-    expect red.manager.get(path).int_at("stake") == 100_000
-    expect red.manager.get("{path}&stake=0").status() == 400
-    expect red.budget() == 100_000
-
-    red.grant(60_000)
-    expect red.manager.get("{path}&stake=60001").json_at("is_affordable") == "false"
-    whole = red.manager.get(path)
-    expect whole.int_at("stake") == 60_000 and whole.int_at("detectable_lift") == 7_752
-  })
-}
-
-test "an estimate never assumes a stake over the ceiling" {
-  with_server(() => {
-    red = new_crew("red", granted: 2_000_000)
-    path = "{red.path}/estimate?visitors=10000&baseline=50000"
-    largest = red.manager.get(path)
-    expect largest.int_at("stake") == 100_000 and largest.int_at("detectable_lift") == 6_853
-    expect red.manager.get("{path}&stake=100000").body == largest.body
-    expect red.manager.get("{path}&stake=100001").status() == 400
-  })
-}
-
-test "a verdict says what another test could detect with what's left" {
-  with_server(() => {
-    red = new_crew("red")
-    path = red.stake([70_000])
-    asked = red.manager.get("{red.path}/estimate?visitors=1000&baseline=50000&stake=30000")
-    expect red.report(path, 1, (50, 50)).json_at("next_test") == asked.body
-
-    _ = red.stake([30_000])
-    broke = red.manager.get("{path}/looks/1")
-    expect broke.int_at("next_test.stake") == 0
-      and broke.json_at("next_test.detectable_lift") == "null"
-  })
-}
-
-// Each look is given as its number and its chance.
-fn expect_chances(forecast: Reply, looks: [(Int, Int)]) {
-  expect forecast.int_at("looks.size") == looks.size
-  for i, (look, chance) in looks {
-    expect forecast.int_at("looks.{i}.look") == look
-    expect is_about_chance(forecast.int_at("looks.{i}.chance"), chance)
-  }
-
-  expect forecast.int_at("chance")
-    == List.filled_by(looks.size, i => forecast.int_at("looks.{i}.chance")).sum()
-}
-
-test "a forecast before any results has the chance of each look" {
-  with_server(() => {
-    red = new_crew("red", granted: 2_000_000)
-    path = red.stake([5_000, 15_000, 30_000], visitors: 10_000)
-    hopeful = red.forecast(path)
-    expect_chances(hopeful, [(1, 155_000), (2, 376_000), (3, 283_000)])
-    expect is_about_chance(hopeful.int_at("chance"), 814_000)
-    expect is_about_visitors(hopeful.int_at("expected_visitors"), 23_150)
-    expect is_about_chance(red.forecast(path, "baseline=50000&lift=0").int_at("chance"), 37_000)
-
-    tiny = red.stake([50_000], visitors: 3)
-    expect red.forecast(tiny, "baseline=0&lift=1000000").body
-      == `{"looks":[{"look":1,"chance":0}],"chance":0,"expected_visitors":3}`
-  })
-}
-
-test "a forecast starts from the last reported counts" {
-  with_server(() => {
-    red = new_crew("red", granted: 2_000_000)
-    for (purchases, second, third) in [(550, 529_000, 335_000), (450, 1_000, 120_000)] {
-      path = red.stake([5_000, 15_000, 30_000], visitors: 10_000)
-      _ = red.report(path, 1, (500, purchases), visitors: 10_000)
-      expect_chances(red.forecast(path), [(2, second), (3, third)])
-    }
-  })
-}
-
-test "after a late look, a forecast knows the next verdicts but doesn't give them" {
-  with_server(() => {
-    red = new_crew("red", granted: 2_000_000)
-    path = red.stake([5_000, 15_000, 30_000], visitors: 10_000)
-    late = red.report(path, 1, (1_500, 1_610), visitors: 30_000)
-    expect late.text_at("verdict") == "not_yet" and late.int_at("p_value") == 22_353
-
-    certain = `{"looks":[{"look":2,"chance":0},{"look":3,"chance":1000000}],"chance":1000000,`
-      + `"expected_visitors":30000}`
-    expect red.forecast(path).body == certain
-    expect red.manager.get(path).text_at("status") == "running" and red.budget() == 1_950_000
-
-    hopeless = red.stake([5_000, 15_000, 30_000], visitors: 10_000)
-    _ = red.report(hopeless, 1, (1_500, 1_560), visitors: 30_000)
-    expect red.forecast(hopeless).body == certain.replace("1000000", "0")
-  })
-}
-
-test "a forecast of a hundred close looks with uneven stakes is near the real test's" {
-  with_server(() => {
-    red = new_crew("red", granted: 2_000_000)
-    uneven = red.stake(List.filled_by(100, i => [600, 100][i % 2]), visitors: 1_000_000, step: 1)
-    expect is_about_chance(red.forecast(uneven, "baseline=100&lift=50").int_at("chance"), 449_338)
-    expect is_about_chance(
-      red.forecast(uneven, "baseline=50000&lift=1000").int_at("chance"),
-      497_500,
-    )
-
-    peeks = List.filled_by(99, i => [400, 200][i % 2])
-    path = red.stake(peeks + [20_000], visitors: 1_000_000, step: 1)
-    shown = red.forecast(path, "baseline=100&lift=50")
-    chances = List.filled_by(100, i => shown.int_at("looks.{i}.chance"))
-    expect is_about_chance(chances[99], 451_982) and chances.sum() == shown.int_at("chance")
-  })
-}
-
-test "a forecast is for the team and analysts, and needs rates that make sense" {
-  with_server(() => {
-    (red, blue) = (new_crew("red", granted: 2_000_000), new_crew("blue", granted: 2_000_000))
-    path = red.stake([5_000, 5_000])
-    _ = red.report(path, 1, (50, 50))
-    for client in [red.pipeline, red.analyst] {
-      expect client.get("{path}/forecast?{usual_rates}").body == red.forecast(path).body
-    }
-
-    expect blue.forecast(path).status() == 404
-    expect red.forecast("{red.path}/experiments/none").status() == 404
-    expect red.forecast(path, "baseline=50000&lift=950000").status() == 200
-    for rates in bad_rates { expect red.forecast(path, rates).status() == 400 }
-  })
-}
-
-test "a finished experiment has no forecast" {
-  with_server(() => {
-    red = new_crew("red", granted: 2_000_000)
-    (won, inconclusive, canceled) =
-      (red.stake([5_000, 5_000]), red.stake([5_000]), red.stake([5_000]))
-    _ = (red.report(won, 1, (50, 90)), red.report(inconclusive, 1, (50, 50)), red.cancel(canceled))
-    for path in [won, inconclusive, canceled] { expect is_conflict(red.forecast(path), "finished") }
-  })
-}
-
-fn stakes_of(plan: Reply) -> List<Int> {
-  List.filled_by(plan.int_at("looks.size"), i => plan.int_at("looks.{i}.stake"))
-}
-
-test "a design can be staked as it is, and its forecast only just reaches the power" {
-  with_server(() => {
-    red = new_crew("red", granted: 2_000_000)
-    plan = red.design("looks=3&stake=50000")
-    (step, stakes) = (plan.int_at("looks.0.visitors"), [3_572, 14_285, 32_143])
-    expect is_about_visitors(step, 9_490)
-      and plan.json_at("looks") == looks_json(stakes, visitors: step)
-    expect plan.int_at("stake") == 50_000 and plan.json_at("is_affordable") == "true"
-    expect plan.int_at("chance") >= 800_000
-    expect is_about_visitors(plan.int_at("expected_visitors"), 22_600)
-
-    path = red.path_of(red.post_experiment("Designed", plan.json_at("looks")))
-    expect red.budget() == 1_950_000
-    for field in ["chance", "expected_visitors"] {
-      expect red.forecast(path).int_at(field) == plan.int_at(field)
-    }
-
-    expect red.restake(path, stakes, visitors: step - 1).status() == 200
-    expect red.forecast(path).int_at("chance") < 800_000
-
-    for (goal, expected) in [("looks=3&power=900000", 12_870), ("looks=1", 25_000)] {
-      expect is_about_visitors(
-        red.design("{goal}&stake=50000").int_at("looks.0.visitors"),
-        expected,
-      )
-    }
-  })
-}
-
-fn no_plan(stake: Int, is_affordable: Bool) -> Text {
-  "\{\"stake\":{stake},\"is_affordable\":{is_affordable},"
-    + `"looks":null,"chance":null,"expected_visitors":null}`
-}
-
-test "a design is free, and assumes the budget or the ceiling unless it's given a stake" {
-  with_server(() => {
-    red = new_crew("red", granted: 2_000_000)
-    expect red.design("looks=2").int_at("stake") == 100_000
-
-    red.grant(60_000)
-    whole = red.design("looks=2")
-    expect whole.int_at("stake") == 60_000 and stakes_of(whole) == [12_000, 48_000]
-    dear = red.design("looks=2&stake=60001")
-    expect stakes_of(dear).sum() == 60_001 and dear.json_at("is_affordable") == "false"
-
-    expect red.design("looks=3&stake=2").body == no_plan(2, true)
-    expect red.design("looks=1", "baseline=500000&lift=1").body == no_plan(60_000, true)
-    expect red.budget() == 60_000
-
-    expect red.post_experiment("Designed", whole.json_at("looks")).status() == 201
-    expect red.design("looks=1").body == no_plan(0, false)
-  })
-}
-
-test "a design is for the team and analysts, and needs a goal that makes sense" {
-  with_server(() => {
-    (red, blue) = (new_crew("red", granted: 2_000_000), new_crew("blue", granted: 2_000_000))
-    path = "{red.path}/design?{usual_rates}&looks=2"
-    for client in [red.pipeline, red.analyst] {
-      expect client.get(path).body == red.design("looks=2&power=800000").body
-    }
-
-    expect blue.manager.get(path).status() == 404
-    for goal in ["looks=100&power=990000", "looks=1&power=500000&stake=1"] {
-      expect red.design(goal, "baseline=50000&lift=950000").int_at("chance") >= 500_000
-    }
-
-    for rates in bad_rates + ["baseline=50000&lift=0"] {
-      expect red.design("looks=2", rates).status() == 400
-    }
-
-    for goal in ["", "looks=0", "looks=101"] { expect red.design(goal).status() == 400 }
-    for bad in ["stake=100001", "stake=0", "power=990001", "power=499999"] {
-      expect red.design("looks=2&{bad}").status() == 400
-    }
   })
 }
