@@ -8,6 +8,16 @@ import ./crew {
 
 with scenarios
 
+test "logging out ends that session, and no other" {
+  with_server(() => {
+    red = new_crew("red")
+    second = new_session("red-manager")
+    expect second.post("/logout", "").status() == 204
+    expect second.get(red.path).status() == 401 and second.post("/logout", "").status() == 401
+    expect red.manager.get(red.path).status() == 200
+  })
+}
+
 test "a new password ends the old one and every earlier token, and keeps the account's roles" {
   with_server(() => {
     red = new_crew("red")

@@ -12,8 +12,6 @@ import ./crew {
 
 with scenarios
 
-const adding_bea: List<Text> = ["ANALYST_NAME=bea", "ANALYST_PASSWORD=bea password"]
-
 fn is_shut_out(client: TestClient, name: Str) -> Bool {
   token_status(client) == 401 and log_in(name).status() == 403
 }
@@ -66,7 +64,7 @@ test "one start can replace an analyst, whose teams, grants and roles stay" {
     paths = [red.path, "{red.path}/members"]
     before = paths.map(path => red.analyst.get(path).body)
 
-    start(adding_bea + ["REMOVE_ANALYST=ada"])
+    start(["REMOVE_ANALYST=ada", "ANALYST_NAME=bea", "ANALYST_PASSWORD=bea password"])
     expect is_shut_out(red.analyst, "ada") and join("ada").status() == 409
     expect change_password(red.analyst, "ada password", "a fresh secret").status() == 401
 
@@ -122,6 +120,27 @@ test "a start fails, and changes nothing, if the name to remove isn't an analyst
     start([])
     expect token_status(manager) == 200 and token_status(red.analyst) == 200
     expect join("bea").status() == 200
+  })
+}
+
+test "a start that can neither remove nor add an analyst speaks of the removal" {
+  with_server(() => {
+    _ = join("sam")
+    send_sigterm()
+    ended = run_command("REMOVE_ANALYST=nobody ANALYST_NAME=sam")
+    expect ended.exit_code == 2 and ended.stderr.contains("REMOVE_ANALYST")
+    expect not ended.stderr.contains("ANALYST_NAME")
+  })
+}
+
+test "a start removes an analyst even when the one that it names to add is there already" {
+  with_server(() => {
+    red = new_crew("red")
+    start(["ANALYST_NAME=cy", "ANALYST_PASSWORD=cy password"])
+    cy = new_session("cy")
+
+    start(["REMOVE_ANALYST=ADA", "ANALYST_NAME=cy", "ANALYST_PASSWORD="])
+    expect token_status(red.analyst) == 401 and cy.get(red.path).status() == 200
   })
 }
 

@@ -1,7 +1,7 @@
 // The names that a team or an experiment may be given.
 import json
 import random
-import server/scenarios
+import server/scenarios { Reply }
 import ../helpers { pick }
 import ../main { with_server }
 import ./crew { Crew, looks_json, new_crew }
@@ -9,17 +9,20 @@ import ./replies { is_refused }
 
 with scenarios
 
-// Asks for a team and an experiment with this name. If it's fit, both are made and keep it as it
-// is. Otherwise both are refused, and nothing is made or spent.
+// Asks for a team and then an experiment with this name.
+fn Crew.try_naming(self, name: Str) -> List<Reply> {
+  [
+    @analyst.post("/teams", json.object().put("name", name).put("granted", 1).finish()),
+    @post_experiment(name, looks_json([1])),
+  ]
+}
+
+// If the name is fit, both are made and keep it as it is. Otherwise both are refused, and nothing
+// is made or spent.
 fn Crew.expect_naming(self, name: Str, is_fit: Bool) {
   lists: List<Text> = ["/teams", "{@path}/experiments"]
   before = lists.map(list => @analyst.get(list).body)
-  replies = [
-    @analyst.post(lists[0], json.object().put("name", name).put("granted", 1).finish()),
-    @post_experiment(name, looks_json([1])),
-  ]
-
-  for i, reply in replies {
+  for i, reply in @try_naming(name) {
     if is_fit {
       expect @analyst.get("{lists[i]}/{reply.text_at("id")}").text_at("name") == name
     } else {
@@ -75,5 +78,17 @@ test "a name is taken just when it has more than white space, and no control cha
       is_fit = parts.any(part => others.has(part)) and not parts.any(part => controls.has(part))
       red.expect_naming(parts.join(""), is_fit)
     }
+  })
+}
+
+test "a name that's empty or too long is told the limit" {
+  with_server(() => {
+    (red, name) = (new_crew("red"), each("", "é".repeat(201)))
+    for reply in red.try_naming(name) {
+      expect is_refused(reply, "bad_request", "name")
+      expect reply.text_at("message") == "name: must have 1 to 200 characters"
+    }
+
+    expect red.budget() == 100_000
   })
 }

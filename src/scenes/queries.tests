@@ -1,13 +1,20 @@
 // The names and values that a query may have.
 import json
 import random
-import server/scenarios { anonymous }
+import server/scenarios { Reply, anonymous }
 import ../helpers { pick }
 import ../main { with_server }
-import ./crew { Crew, new_crew, new_session, usual_rates }
-import ./replies { is_refused }
+import ./crew { Crew, looks_json, new_account, new_crew, new_session, usual_rates }
+import ./replies { is_conflict, is_refused }
 
 with scenarios
+
+const rates_at_limit = "baseline=900000&lift=100000"
+const rates_over_limit = "baseline=900000&lift=100001"
+
+fn item_names(page: Reply) -> List<Text> {
+  List.filled_by(page.int_at("items.size"), i => page.text_at("items.{i}.name"))
+}
 
 // A route that takes a query, with a good value for each of its names.
 data Asking { path: Text, needed: List<Text>, optional: List<Text> }
@@ -170,14 +177,47 @@ test "a lift that would take the rate past 100% is refused in plain words" {
   with_server(() => {
     red = new_crew("red", granted: 2_000_000)
     path = red.stake([5_000])
-    (over, within) = ("baseline=900000&lift=100001", "baseline=900000&lift=100000")
-    for refused in [red.design("looks=3", over), red.forecast(path, over)] {
+    for refused in [red.design("looks=3", rates_over_limit), red.forecast(path, rates_over_limit)] {
       expect is_refused(refused, "bad_request", "lift")
       expect refused.text_at("message")
         == "lift: baseline and lift can't add up to more than 1000000"
     }
 
-    expect red.design("looks=3", within).status() == 200
-    expect red.forecast(path, within).status() == 200
+    expect red.design("looks=3", rates_at_limit).status() == 200
+    expect red.forecast(path, rates_at_limit).status() == 200
+  })
+}
+
+test "rates are checked before the experiment, or who may see it" {
+  with_server(() => {
+    red = new_crew("red")
+    (path, outsiders) = (red.stake([40_000]), Crew { ..red, manager: new_account("sam") })
+    expect red.report(path, 1, (50, 90)).text_at("verdict") == "win"
+    expect is_conflict(red.forecast(path, rates_at_limit), "finished")
+    expect outsiders.forecast(path, rates_at_limit).status() == 404
+    for crew in [red, outsiders] {
+      expect is_refused(crew.forecast(path, rates_over_limit), "bad_request", "lift")
+      expect is_refused(crew.design("looks=1", rates_over_limit), "bad_request", "lift")
+    }
+  })
+}
+
+test "a page has 50 items, oldest first, unless its limit asks for 1 to 200" {
+  with_server(() => {
+    red = new_crew("red")
+    names = List.filled_by(51, i => "e{i + 1}")
+    for name in names {
+      expect red.post_experiment(name, looks_json([1])).status() == 201
+    }
+
+    list = "{red.path}/experiments"
+    first = red.manager.get(list)
+    last = red.manager.get("{list}?from={first.text_at("next")}")
+    expect item_names(first) == names[..50]
+    expect item_names(last) == ["e51"] and last.json_at("next") == "null"
+    expect item_names(red.manager.get("{list}?limit=200")) == names
+    for limit in [0, 201] {
+      expect is_refused(red.manager.get("{list}?limit={limit}"), "bad_request", "limit")
+    }
   })
 }

@@ -43,6 +43,22 @@ test "a plan that makes no sense is refused, and so is anyone but a manager" {
   })
 }
 
+test "a plan that's refused is told which limit it breaks" {
+  with_server(() => {
+    red = new_crew("red")
+    for (refused, why) in [
+      (red.try_stake(List.filled(101, 1)), "must have 1 to 100 looks"),
+      (red.try_stake([1, 1], 2_000, step: -1_000), "must each have more visitors than the last"),
+      (red.try_stake([60_000, 60_000], 2_000, step: -1_000), "can't stake more than 100000 in all"),
+    ] {
+      expect is_refused(refused, "bad_request", "looks")
+      expect refused.text_at("message") == "looks: {why}"
+    }
+
+    expect red.budget() == 100_000
+  })
+}
+
 test "managers who stake at the same time can't overdraw the budget" {
   with_server(() => {
     red = new_crew("red")

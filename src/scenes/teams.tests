@@ -1,7 +1,9 @@
 // Teams, their grants and their members' roles.
+import json
 import server/scenarios { anonymous, kill, start }
+import ../helpers { counts }
 import ../main { with_server }
-import ./crew { appoint, new_account, new_crew, new_session }
+import ./crew { Crew, appoint, new_account, new_crew, new_session }
 
 with scenarios
 
@@ -63,5 +65,26 @@ test "an analyst sets a team's total grant, and it survives a crash" {
     kill()
     start([])
     expect red.budget() == 150_000
+  })
+}
+
+test "a manager who's made the pipeline can report on their stake, but no longer manage it" {
+  with_server(() => {
+    red = new_crew("red")
+    (max, membership) = appoint(red.analyst, red.path, "max", "manager")
+    both = Crew { ..red, manager: max, pipeline: max }
+    path = both.stake([40_000], visitors: 10_000)
+    expect red.analyst.put(membership, `{"role":"pipeline"}`).status() == 200
+    for refused in [both.try_stake([1]), both.cancel(path)] {
+      expect refused.status() == 403 and refused.text_at("error") == "wrong_role"
+      expect refused.text_at("message") == "Only the team's manager may do that."
+    }
+
+    won = max.put("{path}/looks/1", json.encode(counts((12_000, 601), (10_000, 600))))
+    expect won.text_at("verdict") == "win" and won.int_at("p_value") == 715
+    expect won.int_at("reward") == 20_000 and won.int_at("budget") == 80_000
+    expect won.json_at("next_test")
+      == `{"visitors":10000,"baseline":50083,"stake":40000,"is_affordable":true,`
+        + `"detectable_lift":8407}`
   })
 }

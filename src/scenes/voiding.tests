@@ -157,6 +157,22 @@ test "a win whose reward was staked again is voided only once the budget covers 
   })
 }
 
+test "a budget that falls short says whether it was of a stake or of a reward to take back" {
+  with_server(() => {
+    red = new_crew("red")
+    (won, planned) = (red.win(), red.stake([80_000]))
+    (staked, voided) = (red.try_stake([1]), red.void(won))
+    expect is_conflict(staked, "over_budget") and is_conflict(voided, "over_budget")
+    expect staked.text_at("message") == "The team's budget doesn't cover that stake."
+    expect voided.text_at("message")
+      == "The team's budget doesn't cover the reward to take back. Raise its grant first."
+    expect is_conflict(red.void(planned), "not_won")
+
+    expect red.cancel(planned).status() == 200
+    expect red.void(won).status() == 200 and red.budget() == 60_000
+  })
+}
+
 test "a win that earned nothing can be voided on an empty budget" {
   with_server(() => {
     red = new_crew("red")
