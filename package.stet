@@ -15,5 +15,5 @@ limits src/main.stet
   nobody may use members.remove_account, members.delete_account, members.enable
   // Analysts come and go only at the start. A claim in main keeps its requests from these too.
   only src/analysts may use members.allowed_by_app, members.disable
+  only src/analysts may use members.add_admin_from_env, members.add_admin_from_env_with
   only src/main may use src/analysts.stet
-  only src/main may use members.add_admin_from_env, members.add_admin_from_env_with

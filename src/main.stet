@@ -96,31 +96,6 @@ fn serve(host: net.Host, port: net.Port, http_config: http.Config) {
   )
 }
 
-// Removes `leaver` and adds the analyst in ANALYST_NAME, or fails and does neither.
-fn change_analysts(leaver: Str?) {
-  leaving = if leaver is some(name) { some(analysts.find_leaver(name)) } else { none }
-  newcomer = settings.text("ANALYST_NAME")
-  if newcomer is some(name) and not analysts.is_analyst(name) { analysts.check_newcomer(name) }
-
-  // A replacement is one change, so that not even a crash saves half of it.
-  members.add_admin_from_env_with(
-    "ANALYST_NAME",
-    "ANALYST_PASSWORD",
-    database,
-    role: analyst_role,
-    (draft, _) => if leaving is some(id) { analysts.remove_in(edit draft.tx, id) },
-  ) catch failure {
-    fail settings.invalid("ANALYST_NAME", "{failure}")
-  }
-
-  // Once there are any accounts, that only logs why it couldn't add someone.
-  if newcomer is some(name) and not analysts.is_analyst(name) {
-    fail settings.invalid("ANALYST_NAME", "{name} couldn't be added, so the service won't start")
-  }
-
-  if leaving is some(id) { analysts.remove(id) }
-}
-
 fn main() {
   system.private_file_modes()  // so that this machine's other users can't read what it saves
   host = settings.host("HOST") else "127.0.0.1"
@@ -133,7 +108,7 @@ fn main() {
   with saved_state.Store = database.open() {
     // The port is taken first, so that a start that can't listen adds and removes nobody.
     config.reserve_port(host, port)
-    change_analysts(leaver)
+    analysts.change(leaver)
     cores.each(config.core_count(port), _ => serve(host, port, http_config))
   }
 }

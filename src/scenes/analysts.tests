@@ -187,6 +187,15 @@ test "a present or removed analyst's name starts the service, whatever the passw
   })
 }
 
+test "a start with a removed analyst's name warns that it adds nobody" {
+  with_server(() => {
+    start(["REMOVE_ANALYST=ada"])
+    send_sigterm()
+    started = launch("", "ada", "ada password")
+    expect started.wait_for_exit(1m) is none and started.stderr().contains("give a new name")
+  })
+}
+
 test "a start does all that its settings ask, or is refused and does none of it" {
   set_time_limit(120s)
   var rng = random.new(each(0..12))
