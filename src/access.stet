@@ -5,7 +5,7 @@ import server/private_rows { Private, Reader }
 import server/saved_state { Tx }
 import server/store
 import ./experiment { Experiment }
-import ./paging { Wanted }
+import ./paging { PageQuery }
 import ./state { analyst_role, Role, State, Team }
 
 // Someone who may see one team: an analyst, or a member who has a role in it.
@@ -59,14 +59,14 @@ pub fn Viewer.open<T>(self, stored: Private<T>) -> read T {
 pub fn Viewer.page<V: Copy + Owned, Item: Owned>(
   self,
   take rows: store.Iter<(Text, Text), V>,
-  wanted: Wanted,
+  query: PageQuery,
   to_item: fn((Text, Text), V) -> Item,
 ) -> store.Page<Item> {
   proved require every key: (Text, Text) {
     rows.plan.rows.get(key) is none or key.0 == @reader.owner
   }
 
-  rows.page(wanted.from, wanted.size(), (key, row) => to_item(key, row))
+  rows.page(query.from, query.size(), (key, row) => to_item(key, row))
 }
 
 pub fn team(state: State, viewer: Viewer) -> Team {

@@ -11,12 +11,14 @@ import ./forecast { checked_rates }
 import ./queries
 import ./state { database, State }
 
-pub fn add_routes(edit router: http.Router<Text>) { router.read("GET /teams/:team/design", show) }
+pub fn add_routes(edit router: http.Router<Text>) {
+  router.read("GET /teams/:team/design", handle_design)
+}
 
 pub type Lift = Int where 1 <= it <= million
 pub type Power = Int where 500_000 <= it <= 990_000
 
-pub data Goal is http.Query {
+pub data DesignQuery is http.Query {
   baseline: Chance,
   lift: Lift,
   looks: LookCount,
@@ -34,16 +36,21 @@ pub data Design {
 
 Design is Json { writes_null = true }
 
-fn show(caller: SignedIn<Text>, request: Request, team: Str, goal: Goal) -> Design {
-  queries.refuse_unknown(request, goal)
-  database.read(request, state => answer(state, caller, team, goal))
+fn handle_design(
+  caller: SignedIn<Text>,
+  request: Request,
+  team: Str,
+  query: DesignQuery,
+) -> Design {
+  queries.refuse_unknown(request, query)
+  database.read(request, state => design(state, caller, team, query))
 }
 
-pub fn answer(state: State, caller: SignedIn<Text>, team: Str, goal: Goal) -> Design {
-  rates = checked_rates(goal.baseline, goal.lift)
+pub fn design(state: State, caller: SignedIn<Text>, team: Str, query: DesignQuery) -> Design {
+  rates = checked_rates(query.baseline, query.lift)
   funds = access.team(state, access.viewer_for(state, caller, team)).budget
-  stake = goal.stake else largest_stake(funds)
-  found = design.suggest(goal.looks, stake, rates, goal.power else 800_000)
+  stake = query.stake else largest_stake(funds)
+  found = design.suggest(query.looks, stake, rates, query.power else 800_000)
   Design {
     stake,
     is_affordable: is_affordable(funds, stake),

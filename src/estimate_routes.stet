@@ -10,7 +10,9 @@ import ./power
 import ./queries
 import ./state { database, State }
 
-pub fn add_routes(edit router: http.Router<Text>) { router.read("GET /teams/:team/estimate", show) }
+pub fn add_routes(edit router: http.Router<Text>) {
+  router.read("GET /teams/:team/estimate", handle_estimate)
+}
 
 pub data Estimate {
   visitors: Int,
@@ -27,7 +29,7 @@ pub fn largest_stake(funds: Budget) -> Chance { min(funds.available(), max_stake
 
 pub fn is_affordable(funds: Budget, stake: Chance) -> Bool { 1 <= stake <= funds.available() }
 
-fn estimate(funds: Budget, visitors: Visitors, baseline: Chance, stake: Chance) -> Estimate {
+fn estimate_of(funds: Budget, visitors: Visitors, baseline: Chance, stake: Chance) -> Estimate {
   require stake <= max_stake
 
   claim result.visitors == visitors and result.baseline == baseline and result.stake == stake
@@ -53,20 +55,25 @@ pub fn next_test(funds: Budget, seen: Counts, stake: Chance) -> Estimate {
   claim result.stake == min(min(stake, 100_000), funds.granted - funds.spent)
 
   baseline = seen.control.purchases * million / seen.control.visitors
-  estimate(funds, seen.smaller_arm(), baseline, min(stake, largest_stake(funds)))
+  estimate_of(funds, seen.smaller_arm(), baseline, min(stake, largest_stake(funds)))
 }
 
 pub type NewStake = Int where 1 <= it <= max_stake
 
-pub data Question is http.Query { visitors: Visitors, baseline: Chance, stake: NewStake? }
+pub data EstimateQuery is http.Query { visitors: Visitors, baseline: Chance, stake: NewStake? }
 
-fn show(caller: SignedIn<Text>, request: Request, team: Str, question: Question) -> Estimate {
-  queries.refuse_unknown(request, question)
-  database.read(request, state => answer(state, caller, team, question))
+fn handle_estimate(
+  caller: SignedIn<Text>,
+  request: Request,
+  team: Str,
+  query: EstimateQuery,
+) -> Estimate {
+  queries.refuse_unknown(request, query)
+  database.read(request, state => estimate(state, caller, team, query))
 }
 
-pub fn answer(state: State, caller: SignedIn<Text>, team: Str, question: Question) -> Estimate {
+pub fn estimate(state: State, caller: SignedIn<Text>, team: Str, query: EstimateQuery) -> Estimate {
   funds = access.team(state, access.viewer_for(state, caller, team)).budget
-  stake = question.stake else largest_stake(funds)
-  estimate(funds, question.visitors, question.baseline, stake)
+  stake = query.stake else largest_stake(funds)
+  estimate_of(funds, query.visitors, query.baseline, stake)
 }

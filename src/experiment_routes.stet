@@ -7,18 +7,18 @@ import server/verbs { Verbs }
 import ./access
 import ./books
 import ./experiment { Experiment, NewName, plan_of, Proposal, Status, Verdict }
-import ./paging { Listing, Wanted }
+import ./paging { Listing, PageQuery }
 import ./queries
 import ./state { database, State }
 
 pub fn add_routes(edit router: http.Router<Text>) {
-  router.write("POST /teams/:team/experiments", create)
-  router.read("GET /teams/:team/experiments", list)
-  router.read("GET /teams/:team/experiments/:id", show)
-  router.write("PUT /teams/:team/experiments/:id/looks", restake)
-  router.write("POST /teams/:team/experiments/:id/cancel", cancel)
-  router.write("POST /teams/:team/experiments/:id/stop", stop)
-  router.write("POST /teams/:team/experiments/:id/void", void)
+  router.write("POST /teams/:team/experiments", handle_stake)
+  router.read("GET /teams/:team/experiments", handle_list_experiments)
+  router.read("GET /teams/:team/experiments/:id", handle_read_experiment)
+  router.write("PUT /teams/:team/experiments/:id/looks", handle_restake)
+  router.write("POST /teams/:team/experiments/:id/cancel", handle_cancel)
+  router.write("POST /teams/:team/experiments/:id/stop", handle_stop)
+  router.write("POST /teams/:team/experiments/:id/void", handle_void)
 }
 
 pub data LookView { look: Int, visitors: Int, stake: Int, verdict: Verdict? }
@@ -65,20 +65,19 @@ pub fn view(id: Str, shown: Experiment) -> ExperimentView {
 
 pub data NewExperiment is Json { name: NewName, looks: Proposal }
 
-fn create(caller: SignedIn<Text>, request: Request, team: Str, new: NewExperiment) -> Response {
+fn handle_stake(
+  caller: SignedIn<Text>,
+  request: Request,
+  team: Str,
+  new: NewExperiment,
+) -> Response {
   database.write(request, caller, (state, tx) => {
     id = tx.new_id()
-    Created(add_stake(edit state, tx, team, id, new)).respond()
+    Created(stake(edit state, tx, team, id, new)).respond()
   })
 }
 
-pub fn add_stake(
-  edit state: State,
-  tx: Tx,
-  team: Str,
-  id: Str,
-  new: NewExperiment,
-) -> ExperimentView {
+pub fn stake(edit state: State, tx: Tx, team: Str, id: Str, new: NewExperiment) -> ExperimentView {
   manager = access.writer_for(state, tx, team)
   manager.must_be(:manager)
   staked = Experiment(new.name, plan_of(new.looks), access.team(state, manager).reward_percent)
@@ -86,51 +85,56 @@ pub fn add_stake(
   view(id, staked)
 }
 
-fn list(
+fn handle_list_experiments(
   caller: SignedIn<Text>,
   request: Request,
   team: Str,
-  wanted: Wanted,
+  query: PageQuery,
 ) -> Listing<ExperimentView> {
-  queries.refuse_unknown(request, wanted)
-  database.read(request, state => read_page(state, caller, team, wanted))
+  queries.refuse_unknown(request, query)
+  database.read(request, state => list_experiments(state, caller, team, query))
 }
 
-pub fn read_page(
+pub fn list_experiments(
   state: State,
   caller: SignedIn<Text>,
   team: Str,
-  wanted: Wanted,
+  query: PageQuery,
 ) -> Listing<ExperimentView> {
   viewer = access.viewer_for(state, caller, team)
   rows = state.experiments.all().under(viewer.team_id())
-  page = viewer.page(rows, wanted, ((_, id), stored) => view(id, viewer.open(stored)))
+  page = viewer.page(rows, query, ((_, id), stored) => view(id, viewer.open(stored)))
   Listing { items: page.items, next: page.next }
 }
 
-fn show(caller: SignedIn<Text>, request: Request, team: Str, id: Str) -> ExperimentView {
-  database.read(request, state => read_one(state, caller, team, id))
+fn handle_read_experiment(
+  caller: SignedIn<Text>,
+  request: Request,
+  team: Str,
+  id: Str,
+) -> ExperimentView {
+  database.read(request, state => read_experiment(state, caller, team, id))
 }
 
-pub fn read_one(state: State, caller: SignedIn<Text>, team: Str, id: Str) -> ExperimentView {
+pub fn read_experiment(state: State, caller: SignedIn<Text>, team: Str, id: Str) -> ExperimentView {
   view(id, access.experiment(state, access.viewer_for(state, caller, team), id))
 }
 
 data NewPlan is Json { looks: Proposal }
 
-fn restake(caller: SignedIn<Text>, request: Request, team: Str, id: Str, new: NewPlan) -> Response {
+fn handle_restake(
+  caller: SignedIn<Text>,
+  request: Request,
+  team: Str,
+  id: Str,
+  new: NewPlan,
+) -> Response {
   database.write(request, caller, (state, tx) => {
-    http.json_of(200, change_stake(edit state, tx, team, id, new.looks))
+    http.json_of(200, restake(edit state, tx, team, id, new.looks))
   })
 }
 
-pub fn change_stake(
-  edit state: State,
-  tx: Tx,
-  team: Str,
-  id: Str,
-  looks: Proposal,
-) -> ExperimentView {
+pub fn restake(edit state: State, tx: Tx, team: Str, id: Str, looks: Proposal) -> ExperimentView {
   manager = access.writer_for(state, tx, team)
   manager.must_be(:manager)
   var changed = access.experiment(state, manager, id)
@@ -140,13 +144,13 @@ pub fn change_stake(
 }
 
 // A canceled experiment stays in the team's list, so that an analyst can see it was planned.
-fn cancel(caller: SignedIn<Text>, request: Request, team: Str, id: Str) -> Response {
+fn handle_cancel(caller: SignedIn<Text>, request: Request, team: Str, id: Str) -> Response {
   database.write(request, caller, (state, tx) => {
-    http.json_of(200, return_stake(edit state, tx, team, id))
+    http.json_of(200, cancel(edit state, tx, team, id))
   })
 }
 
-pub fn return_stake(edit state: State, tx: Tx, team: Str, id: Str) -> ExperimentView {
+pub fn cancel(edit state: State, tx: Tx, team: Str, id: Str) -> ExperimentView {
   manager = access.writer_for(state, tx, team)
   manager.must_be(:manager)
   var changed = access.experiment(state, manager, id)
@@ -155,13 +159,13 @@ pub fn return_stake(edit state: State, tx: Tx, team: Str, id: Str) -> Experiment
   view(id, changed)
 }
 
-fn stop(caller: SignedIn<Text>, request: Request, team: Str, id: Str) -> Response {
+fn handle_stop(caller: SignedIn<Text>, request: Request, team: Str, id: Str) -> Response {
   database.write(request, caller, (state, tx) => {
-    http.json_of(200, end_early(edit state, tx, team, id))
+    http.json_of(200, stop(edit state, tx, team, id))
   })
 }
 
-pub fn end_early(edit state: State, tx: Tx, team: Str, id: Str) -> ExperimentView {
+pub fn stop(edit state: State, tx: Tx, team: Str, id: Str) -> ExperimentView {
   manager = access.writer_for(state, tx, team)
   manager.must_be(:manager)
   var changed = access.experiment(state, manager, id)
@@ -170,13 +174,13 @@ pub fn end_early(edit state: State, tx: Tx, team: Str, id: Str) -> ExperimentVie
   view(id, changed)
 }
 
-fn void(caller: SignedIn<Text>, request: Request, team: Str, id: Str) -> Response {
+fn handle_void(caller: SignedIn<Text>, request: Request, team: Str, id: Str) -> Response {
   database.write(request, caller, (state, tx) => {
-    http.json_of(200, take_reward_back(edit state, tx, team, id))
+    http.json_of(200, void(edit state, tx, team, id))
   })
 }
 
-pub fn take_reward_back(edit state: State, tx: Tx, team: Str, id: Str) -> ExperimentView {
+pub fn void(edit state: State, tx: Tx, team: Str, id: Str) -> ExperimentView {
   analyst = access.analyst_for(state, tx, team)
   var changed = access.experiment(state, analyst, id)
 

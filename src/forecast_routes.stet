@@ -9,18 +9,30 @@ import ./queries
 import ./state { database, State }
 
 pub fn add_routes(edit router: http.Router<Text>) {
-  router.read("GET /teams/:team/experiments/:id/forecast", show)
+  router.read("GET /teams/:team/experiments/:id/forecast", handle_forecast)
 }
 
-pub data Guess is http.Query { baseline: Chance, lift: Chance }
+pub data ForecastQuery is http.Query { baseline: Chance, lift: Chance }
 
-fn show(caller: SignedIn<Text>, request: Request, team: Str, id: Str, guess: Guess) -> Forecast {
-  queries.refuse_unknown(request, guess)
-  database.read(request, state => answer(state, caller, team, id, guess))
+fn handle_forecast(
+  caller: SignedIn<Text>,
+  request: Request,
+  team: Str,
+  id: Str,
+  query: ForecastQuery,
+) -> Forecast {
+  queries.refuse_unknown(request, query)
+  database.read(request, state => forecast(state, caller, team, id, query))
 }
 
-pub fn answer(state: State, caller: SignedIn<Text>, team: Str, id: Str, guess: Guess) -> Forecast {
-  rates = checked_rates(guess.baseline, guess.lift)
+pub fn forecast(
+  state: State,
+  caller: SignedIn<Text>,
+  team: Str,
+  id: Str,
+  query: ForecastQuery,
+) -> Forecast {
+  rates = checked_rates(query.baseline, query.lift)
   tested = access.experiment(state, access.viewer_for(state, caller, team), id)
   if tested.status() is not (:planned | :running) {
     fail error.conflict("The experiment has finished.", code: "finished")

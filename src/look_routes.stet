@@ -13,8 +13,8 @@ import ./experiment { Experiment, Verdict }
 import ./state { database, State, Team }
 
 pub fn add_routes(edit router: http.Router<Text>) {
-  router.write("PUT /teams/:team/experiments/:id/looks/:look", report)
-  router.read("GET /teams/:team/experiments/:id/looks/:look", show)
+  router.write("PUT /teams/:team/experiments/:id/looks/:look", handle_report)
+  router.read("GET /teams/:team/experiments/:id/looks/:look", handle_read_look)
 }
 
 // Clients count looks from 1.
@@ -73,7 +73,7 @@ pub fn view(team: Team, tested: Experiment, look: Size) -> VerdictView {
   }
 }
 
-fn report(
+fn handle_report(
   caller: SignedIn<Text>,
   request: Request,
   team: Str,
@@ -82,12 +82,12 @@ fn report(
   counts: Counts,
 ) -> Response {
   database.write(request, caller, (state, tx) => {
-    record(edit state, tx, team, id, look, counts)
-    http.json_of(200, read_one(state, caller, team, id, look))
+    report(edit state, tx, team, id, look, counts)
+    http.json_of(200, read_look(state, caller, team, id, look))
   })
 }
 
-pub fn record(edit state: State, tx: Tx, team: Str, id: Str, look: LookNumber, counts: Counts) {
+pub fn report(edit state: State, tx: Tx, team: Str, id: Str, look: LookNumber, counts: Counts) {
   pipeline = access.writer_for(state, tx, team)
   pipeline.must_be(:pipeline)
   var tested = access.experiment(state, pipeline, id)
@@ -96,7 +96,7 @@ pub fn record(edit state: State, tx: Tx, team: Str, id: Str, look: LookNumber, c
   books.update(edit state, pipeline, id, tested)
 }
 
-fn show(
+fn handle_read_look(
   caller: SignedIn<Text>,
   request: Request,
   team: Str,
@@ -106,10 +106,10 @@ fn show(
   // Reading a look saves nothing, so it costs nothing.
   claim never uses saved_state.Store except [saved_state.Database.read]
 
-  database.read(request, state => read_one(state, caller, team, id, look))
+  database.read(request, state => read_look(state, caller, team, id, look))
 }
 
-pub fn read_one(
+pub fn read_look(
   state: State,
   caller: SignedIn<Text>,
   team: Str,

@@ -16,13 +16,13 @@ import server/store
 import ./access
 import ./accounts
 import ./analysts
-import ./design_routes { Goal }
-import ./estimate_routes { Question }
+import ./design_routes { DesignQuery }
+import ./estimate_routes { EstimateQuery }
 import ./experiment_routes
-import ./forecast_routes { Guess }
+import ./forecast_routes { ForecastQuery }
 import ./look_routes
 import ./member_routes
-import ./paging { Wanted }
+import ./paging { PageQuery }
 import ./privacy
 import ./promises
 import ./queries { refuse_unknown }
@@ -46,10 +46,10 @@ claim before saved_state.Database.read(_, _, _) inside http.run_route {
 
 // No route reads the data for one of these queries until it has checked the names in it.
 claim before saved_state.Database.read(_, _, _) inside http.run_route {
-  (if http.has_read<Wanted> called { refuse_unknown<Wanted> returned _ })
-    and (if http.has_read<Question> called { refuse_unknown<Question> returned _ })
-    and (if http.has_read<Goal> called { refuse_unknown<Goal> returned _ })
-    and (if http.has_read<Guess> called { refuse_unknown<Guess> returned _ })
+  (if http.has_read<PageQuery> called { refuse_unknown<PageQuery> returned _ })
+    and (if http.has_read<EstimateQuery> called { refuse_unknown<EstimateQuery> returned _ })
+    and (if http.has_read<DesignQuery> called { refuse_unknown<DesignQuery> returned _ })
+    and (if http.has_read<ForecastQuery> called { refuse_unknown<ForecastQuery> returned _ })
 }
 
 fn add_routes(edit router: http.Router<Text>) {

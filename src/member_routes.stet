@@ -5,26 +5,26 @@ import server/http { Request, Response, SignedIn, Staff }
 import server/store
 import server/verbs { Verbs }
 import ./access
-import ./paging { Listing, Wanted }
+import ./paging { Listing, PageQuery }
 import ./queries
 import ./state { database, Role, State }
 
 pub fn add_routes(edit router: http.Router<Text>) {
-  router.read("GET /teams/:team/members", list)
-  router.write("PUT /teams/:team/members/:member", appoint)
-  router.write("DELETE /teams/:team/members/:member", dismiss)
+  router.read("GET /teams/:team/members", handle_list_members)
+  router.write("PUT /teams/:team/members/:member", handle_appoint)
+  router.write("DELETE /teams/:team/members/:member", handle_dismiss)
 }
 
 data MemberView is Json { id: Text, name: Text, role: Role }
 
-fn list(
+fn handle_list_members(
   caller: SignedIn<Text>,
   request: Request,
   team: Str,
-  wanted: Wanted,
+  query: PageQuery,
 ) -> Listing<MemberView> {
-  queries.refuse_unknown(request, wanted)
-  page = database.read(request, state => read_page(state, caller, team, wanted))
+  queries.refuse_unknown(request, query)
+  page = database.read(request, state => list_members(state, caller, team, query))
   accounts = database.members()
   items = page.items.map(((id, role)) => {
     account = accounts.get(id) else panic("accounts are never removed")
@@ -35,21 +35,21 @@ fn list(
 }
 
 // Each item is a member's id and their role.
-pub fn read_page(
+pub fn list_members(
   state: State,
   caller: SignedIn<Text>,
   team: Str,
-  wanted: Wanted,
+  query: PageQuery,
 ) -> store.Page<(Text, Role)> {
   viewer = access.viewer_for(state, caller, team)
   rows = state.roles.all().under(viewer.team_id())
-  viewer.page(rows, wanted, ((_, id), role) => (id, role))
+  viewer.page(rows, query, ((_, id), role) => (id, role))
 }
 
 data Appointment is Json { role: Role }
 
 // A member is named by their account's id, since anyone may sign up under any free name.
-fn appoint(
+fn handle_appoint(
   analyst: Staff<Text>,
   request: Request,
   team: Str,
@@ -64,7 +64,7 @@ fn appoint(
   })
 }
 
-fn dismiss(analyst: Staff<Text>, request: Request, team: Str, member: Str) -> Response {
+fn handle_dismiss(analyst: Staff<Text>, request: Request, team: Str, member: Str) -> Response {
   database.write(request, analyst, (state, tx) => {
     viewer = access.writer_for(state, tx, team)
     if not state.roles.has((viewer.team_id(), member)) { fail error.not_found() }

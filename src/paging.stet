@@ -5,10 +5,10 @@ import server/http
 type PageSize = Int where 1 <= it <= 200
 
 // `limit` is optional, and has no default, so that an empty value counts as left out.
-pub data Wanted is http.Query { from: Text = "", limit: PageSize? }
+pub data PageQuery is http.Query { from: Text = "", limit: PageSize? }
 
-pub fn Wanted.size(self) -> PageSize {
-  // Without this, the proof of `listing_experiments` runs out of search.
+pub fn PageQuery.size(self) -> PageSize {
+  // Without this, the proof of `privacy.list_experiments` runs out of search.
   claim result == (@limit else 50)
 
   @limit else 50

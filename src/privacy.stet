@@ -6,15 +6,15 @@ import server/http { SignedIn }
 import server/private_rows { Private }
 import server/saved_state { Tx }
 import server/store
-import ./design_routes { Goal }
-import ./estimate_routes { Question }
+import ./design_routes { DesignQuery }
+import ./estimate_routes { EstimateQuery }
 import ./evidence { Counts }
 import ./experiment { Experiment, Proposal }
 import ./experiment_routes { ExperimentView, NewExperiment }
-import ./forecast_routes { Guess }
+import ./forecast_routes { ForecastQuery }
 import ./look_routes { LookNumber }
 import ./member_routes
-import ./paging { Listing, Wanted }
+import ./paging { Listing, PageQuery }
 import ./state { analyst_role, State, Team }
 import ./team_routes
 
@@ -87,18 +87,18 @@ spec fn agree_outside(one: State, other: State, team: Str) -> Bool {
 }
 
 // In each of these, `team` is the one in the path: the secret's, the caller's own or any other.
-pub fn kept_from_team_list(
+pub fn kept_from_list_teams(
   edit state: State,
   secret: Secret,
   caller: SignedIn<Text>,
-  wanted: Wanted,
+  query: PageQuery,
 ) -> ProofOnly<Bool> {
   claim result
 
-  secret.survives_read(edit state, caller, now => team_routes.read_page(now, caller, wanted))
+  secret.survives_read(edit state, caller, now => team_routes.list_teams(now, caller, query))
 }
 
-pub fn kept_from_team(
+pub fn kept_from_read_team(
   edit state: State,
   secret: Secret,
   caller: SignedIn<Text>,
@@ -106,26 +106,26 @@ pub fn kept_from_team(
 ) -> ProofOnly<Bool> {
   claim result
 
-  secret.survives_read(edit state, caller, now => team_routes.read_one(now, caller, team))
+  secret.survives_read(edit state, caller, now => team_routes.read_team(now, caller, team))
 }
 
-pub fn kept_from_member_list(
+pub fn kept_from_list_members(
   edit state: State,
   secret: Secret,
   caller: SignedIn<Text>,
   team: Str,
-  wanted: Wanted,
+  query: PageQuery,
 ) -> ProofOnly<Bool> {
   claim result
 
   secret.survives_read(
     edit state,
     caller,
-    now => member_routes.read_page(now, caller, team, wanted),
+    now => member_routes.list_members(now, caller, team, query),
   )
 }
 
-pub fn kept_from_experiment(
+pub fn kept_from_read_experiment(
   edit state: State,
   secret: Secret,
   caller: SignedIn<Text>,
@@ -134,10 +134,14 @@ pub fn kept_from_experiment(
 ) -> ProofOnly<Bool> {
   claim result
 
-  secret.survives_read(edit state, caller, now => experiment_routes.read_one(now, caller, team, id))
+  secret.survives_read(
+    edit state,
+    caller,
+    now => experiment_routes.read_experiment(now, caller, team, id),
+  )
 }
 
-pub fn kept_from_look(
+pub fn kept_from_read_look(
   edit state: State,
   secret: Secret,
   caller: SignedIn<Text>,
@@ -147,7 +151,11 @@ pub fn kept_from_look(
 ) -> ProofOnly<Bool> {
   claim result
 
-  secret.survives_read(edit state, caller, now => look_routes.read_one(now, caller, team, id, look))
+  secret.survives_read(
+    edit state,
+    caller,
+    now => look_routes.read_look(now, caller, team, id, look),
+  )
 }
 
 pub fn kept_from_estimate(
@@ -155,14 +163,14 @@ pub fn kept_from_estimate(
   secret: Secret,
   caller: SignedIn<Text>,
   team: Str,
-  question: Question,
+  query: EstimateQuery,
 ) -> ProofOnly<Bool> {
   claim result
 
   secret.survives_read(
     edit state,
     caller,
-    now => estimate_routes.answer(now, caller, team, question),
+    now => estimate_routes.estimate(now, caller, team, query),
   )
 }
 
@@ -172,14 +180,14 @@ pub fn kept_from_forecast(
   caller: SignedIn<Text>,
   team: Str,
   id: Str,
-  guess: Guess,
+  query: ForecastQuery,
 ) -> ProofOnly<Bool> {
   claim result
 
   secret.survives_read(
     edit state,
     caller,
-    now => forecast_routes.answer(now, caller, team, id, guess),
+    now => forecast_routes.forecast(now, caller, team, id, query),
   )
 }
 
@@ -188,40 +196,40 @@ pub fn kept_from_design(
   secret: Secret,
   caller: SignedIn<Text>,
   team: Str,
-  goal: Goal,
+  query: DesignQuery,
 ) -> ProofOnly<Bool> {
   claim result
 
-  secret.survives_read(edit state, caller, now => design_routes.answer(now, caller, team, goal))
+  secret.survives_read(edit state, caller, now => design_routes.design(now, caller, team, query))
 }
 
-pub fn kept_from_experiment_list(
+pub fn kept_from_list_experiments(
   edit state: State,
   secret: Secret,
   caller: SignedIn<Text>,
   team: Str,
-  wanted: Wanted,
+  query: PageQuery,
 ) -> ProofOnly<Bool> {
   claim result
 
   // The store doesn't claim that a page stays the same when other rows of its table change. So
-  // this case has `listing_experiments` instead.
+  // this case has `list_experiments` instead.
   if team != secret.team and secret.change is :experiment(_, _) { return proof_only(true) }
 
   secret.survives_read(
     edit state,
     caller,
-    now => experiment_routes.read_page(now, caller, team, wanted),
+    now => experiment_routes.list_experiments(now, caller, team, query),
   )
 }
 
 // A list has only its team's experiments, and its `next` is the one that the store made. The store
 // is given no other team's rows to make it from, as `Viewer.page` requires.
-pub fn listing_experiments(
+pub fn list_experiments(
   state: State,
   caller: SignedIn<Text>,
   team: Str,
-  wanted: Wanted,
+  query: PageQuery,
 ) -> Listing<ExperimentView> {
   // `State.rules` keeps this true.
   spec is_filed = every key: (Text, Text) {
@@ -239,14 +247,14 @@ pub fn listing_experiments(
     any store.Iter<(Text, Text), Private<Experiment>>.page<ExperimentView>(
       _, from, limit, _, _,
     ) returned page {
-      from == wanted.from
-        and limit == wanted.size()
+      from == query.from
+        and limit == query.size()
         and result.items == page.items
         and result.next == page.next
     }
   }
 
-  experiment_routes.read_page(state, caller, team, wanted)
+  experiment_routes.list_experiments(state, caller, team, query)
 }
 
 // The other writes are only for analysts, who may see every team.
@@ -263,7 +271,7 @@ pub fn kept_from_stake(
   secret.survives_write(
     state,
     tx,
-    (edit now) => experiment_routes.add_stake(edit now, tx, team, id, new),
+    (edit now) => experiment_routes.stake(edit now, tx, team, id, new),
   )
 }
 
@@ -280,7 +288,7 @@ pub fn kept_from_restake(
   secret.survives_write(
     state,
     tx,
-    (edit now) => experiment_routes.change_stake(edit now, tx, team, id, looks),
+    (edit now) => experiment_routes.restake(edit now, tx, team, id, looks),
   )
 }
 
@@ -293,31 +301,19 @@ pub fn kept_from_cancel(
 ) -> ProofOnly<Bool> {
   claim result
 
-  secret.survives_write(
-    state,
-    tx,
-    (edit now) => experiment_routes.return_stake(edit now, tx, team, id),
-  )
+  secret.survives_write(state, tx, (edit now) => experiment_routes.cancel(edit now, tx, team, id))
 }
 
 pub fn kept_from_stop(state: State, secret: Secret, tx: Tx, team: Str, id: Str) -> ProofOnly<Bool> {
   claim result
 
-  secret.survives_write(
-    state,
-    tx,
-    (edit now) => experiment_routes.end_early(edit now, tx, team, id),
-  )
+  secret.survives_write(state, tx, (edit now) => experiment_routes.stop(edit now, tx, team, id))
 }
 
 pub fn kept_from_void(state: State, secret: Secret, tx: Tx, team: Str, id: Str) -> ProofOnly<Bool> {
   claim result
 
-  secret.survives_write(
-    state,
-    tx,
-    (edit now) => experiment_routes.take_reward_back(edit now, tx, team, id),
-  )
+  secret.survives_write(state, tx, (edit now) => experiment_routes.void(edit now, tx, team, id))
 }
 
 pub fn kept_from_report(
@@ -334,6 +330,6 @@ pub fn kept_from_report(
   secret.survives_write(
     state,
     tx,
-    (edit now) => look_routes.record(edit now, tx, team, id, look, counts),
+    (edit now) => look_routes.report(edit now, tx, team, id, look, counts),
   )
 }

@@ -1,19 +1,20 @@
 // What each request is proved to do: when it's accepted, and what it then saves and shows.
 // `State.rules` only says what no request may do, and a server that refused them all would meet it.
 //
-// Nothing calls this code. Each function makes the one call that its route makes. The claims are
-// kept off the routes' own functions, because the proofs of the rules have to look inside those.
+// Nothing calls this code. Each function makes the one call that its route's handler makes, and has
+// that function's name. The claims are kept off the routes' own functions, because the proofs of
+// the rules have to look inside those.
 import server/http { SignedIn }
 import server/saved_state { Tx }
 import ./budget { Millionths }
 import ./design
-import ./design_routes { Design, Goal }
-import ./estimate_routes { Estimate, Question }
+import ./design_routes { Design, DesignQuery }
+import ./estimate_routes { Estimate, EstimateQuery }
 import ./evidence { Counts }
 import ./experiment { plan_of, Proposal }
 import ./experiment_routes { ExperimentView, NewExperiment }
 import ./forecast { Forecast, Rates }
-import ./forecast_routes { Guess }
+import ./forecast_routes { ForecastQuery }
 import ./look_routes { LookNumber, VerdictView }
 import ./state { analyst_role, Role, State }
 import ./team_routes { TeamView }
@@ -30,7 +31,7 @@ spec fn may_stake(state: State, tx: Tx, team: Str, amount: Int) -> Bool {
   has_role(state, tx, team, :manager) and amount <= budget_of(state, team)
 }
 
-pub fn granting(edit state: State, tx: Tx, team: Str, granted: Millionths) -> TeamView {
+pub fn grant(edit state: State, tx: Tx, team: Str, granted: Millionths) -> TeamView {
   claim if tx.role >= analyst_role {
     succeeds == ((old state).team(team) is some(was) and was.budget.spent <= granted)
   }
@@ -41,16 +42,10 @@ pub fn granting(edit state: State, tx: Tx, team: Str, granted: Millionths) -> Te
       and result == team_routes.view(team, saved)
   }
 
-  team_routes.change_grant(edit state, tx, team, granted)
+  team_routes.grant(edit state, tx, team, granted)
 }
 
-pub fn staking(
-  edit state: State,
-  tx: Tx,
-  team: Str,
-  id: Str,
-  new: NewExperiment,
-) -> ExperimentView {
+pub fn stake(edit state: State, tx: Tx, team: Str, id: Str, new: NewExperiment) -> ExperimentView {
   spec stake = new.looks.sum(look => look.stake)
   claim succeeds == may_stake(old state, tx, team, stake)
   claim if succeeds { budget_of(state, team) == budget_of(old state, team) - stake }
@@ -62,10 +57,10 @@ pub fn staking(
       and result == experiment_routes.view(id, saved)
   }
 
-  experiment_routes.add_stake(edit state, tx, team, id, new)
+  experiment_routes.stake(edit state, tx, team, id, new)
 }
 
-pub fn restaking(edit state: State, tx: Tx, team: Str, id: Str, looks: Proposal) -> ExperimentView {
+pub fn restake(edit state: State, tx: Tx, team: Str, id: Str, looks: Proposal) -> ExperimentView {
   spec stake = looks.sum(look => look.stake)
   claim if (old state).experiment(team, id) is some(was) and was.status() == :planned {
     succeeds == may_stake(old state, tx, team, stake - was.stake)
@@ -82,10 +77,10 @@ pub fn restaking(edit state: State, tx: Tx, team: Str, id: Str, looks: Proposal)
       and result == experiment_routes.view(id, saved)
   }
 
-  experiment_routes.change_stake(edit state, tx, team, id, looks)
+  experiment_routes.restake(edit state, tx, team, id, looks)
 }
 
-pub fn canceling(edit state: State, tx: Tx, team: Str, id: Str) -> ExperimentView {
+pub fn cancel(edit state: State, tx: Tx, team: Str, id: Str) -> ExperimentView {
   claim if (old state).experiment(team, id) is some(was) and was.outcomes.is_empty() {
     refund = if was.is_canceled { 0 } else { was.stake }
     succeeds == has_role(old state, tx, team, :manager)
@@ -102,10 +97,10 @@ pub fn canceling(edit state: State, tx: Tx, team: Str, id: Str) -> ExperimentVie
       and result == experiment_routes.view(id, saved)
   }
 
-  experiment_routes.return_stake(edit state, tx, team, id)
+  experiment_routes.cancel(edit state, tx, team, id)
 }
 
-pub fn stopping(edit state: State, tx: Tx, team: Str, id: Str) -> ExperimentView {
+pub fn stop(edit state: State, tx: Tx, team: Str, id: Str) -> ExperimentView {
   claim if (old state).experiment(team, id) is some(was) and was.status() is :running | :stopped {
     succeeds == has_role(old state, tx, team, :manager)
   } else {
@@ -122,10 +117,10 @@ pub fn stopping(edit state: State, tx: Tx, team: Str, id: Str) -> ExperimentView
       and result == experiment_routes.view(id, saved)
   }
 
-  experiment_routes.end_early(edit state, tx, team, id)
+  experiment_routes.stop(edit state, tx, team, id)
 }
 
-pub fn voiding(edit state: State, tx: Tx, team: Str, id: Str) -> ExperimentView {
+pub fn void(edit state: State, tx: Tx, team: Str, id: Str) -> ExperimentView {
   spec is_analyst = tx.role >= analyst_role and (old state).team(team) is not none
   claim if (old state).experiment(team, id) is some(was) and was.status() is :won | :voided {
     taken_back = if was.is_voided { 0 } else { was.reward }
@@ -149,10 +144,10 @@ pub fn voiding(edit state: State, tx: Tx, team: Str, id: Str) -> ExperimentView 
       and result == experiment_routes.view(id, saved)
   }
 
-  experiment_routes.take_reward_back(edit state, tx, team, id)
+  experiment_routes.void(edit state, tx, team, id)
 }
 
-pub fn reporting(edit state: State, tx: Tx, team: Str, id: Str, look: LookNumber, counts: Counts) {
+pub fn report(edit state: State, tx: Tx, team: Str, id: Str, look: LookNumber, counts: Counts) {
   spec is_pipeline = has_role(old state, tx, team, :pipeline)
   claim if (old state).experiment(team, id) is none { fails }
 
@@ -175,7 +170,7 @@ pub fn reporting(edit state: State, tx: Tx, team: Str, id: Str, look: LookNumber
       }
   }
 
-  look_routes.record(edit state, tx, team, id, look, counts)
+  look_routes.report(edit state, tx, team, id, look, counts)
 }
 
 spec fn may_see(state: State, caller: SignedIn<Text>, team: Str) -> Bool {
@@ -183,30 +178,25 @@ spec fn may_see(state: State, caller: SignedIn<Text>, team: Str) -> Bool {
     and (caller.role >= analyst_role or state.roles.row((team, caller.id)) is not none)
 }
 
-pub fn reading_a_team(state: State, caller: SignedIn<Text>, team: Str) -> TeamView {
+pub fn read_team(state: State, caller: SignedIn<Text>, team: Str) -> TeamView {
   claim succeeds == may_see(state, caller, team)
   claim if succeeds {
     state.team(team) is some(saved) and result == team_routes.view(team, saved)
   }
 
-  team_routes.read_one(state, caller, team)
+  team_routes.read_team(state, caller, team)
 }
 
-pub fn reading_an_experiment(
-  state: State,
-  caller: SignedIn<Text>,
-  team: Str,
-  id: Str,
-) -> ExperimentView {
+pub fn read_experiment(state: State, caller: SignedIn<Text>, team: Str, id: Str) -> ExperimentView {
   claim succeeds == (may_see(state, caller, team) and state.experiment(team, id) is not none)
   claim if succeeds {
     state.experiment(team, id) is some(saved) and result == experiment_routes.view(id, saved)
   }
 
-  experiment_routes.read_one(state, caller, team, id)
+  experiment_routes.read_experiment(state, caller, team, id)
 }
 
-pub fn reading_a_look(
+pub fn read_look(
   state: State,
   caller: SignedIn<Text>,
   team: Str,
@@ -223,65 +213,66 @@ pub fn reading_a_look(
       and result == look_routes.view(owner, saved, look - 1)
   }
 
-  look_routes.read_one(state, caller, team, id, look)
+  look_routes.read_look(state, caller, team, id, look)
 }
 
-pub fn estimating(state: State, caller: SignedIn<Text>, team: Str, question: Question) -> Estimate {
+pub fn estimate(state: State, caller: SignedIn<Text>, team: Str, query: EstimateQuery) -> Estimate {
   claim succeeds == may_see(state, caller, team)
   claim if succeeds {
-    result.visitors == question.visitors
-      and result.baseline == question.baseline
-      and result.stake == (question.stake else min(budget_of(state, team), 100_000))
+    result.visitors == query.visitors
+      and result.baseline == query.baseline
+      and result.stake == (query.stake else min(budget_of(state, team), 100_000))
       and result.stake <= 100_000
       and result.is_affordable == (1 <= result.stake <= budget_of(state, team))
   }
 
-  estimate_routes.answer(state, caller, team, question)
+  estimate_routes.estimate(state, caller, team, query)
 }
 
-pub fn forecasting(
+pub fn forecast(
   state: State,
   caller: SignedIn<Text>,
   team: Str,
   id: Str,
-  guess: Guess,
+  query: ForecastQuery,
 ) -> Forecast {
   claim succeeds
     == (may_see(state, caller, team)
       and state.experiment(team, id) is some(saved)
       and saved.status() is :planned | :running
-      and guess.baseline + guess.lift <= 1_000_000)
+      and query.baseline + query.lift <= 1_000_000)
   claim if succeeds {
-    rates = Rates { baseline: guess.baseline, lift: guess.lift }
+    rates = Rates { baseline: query.baseline, lift: query.lift }
     state.experiment(team, id) is some(saved)
       and result == forecast.of(saved.plan, saved.outcomes, rates)
   }
 
-  forecast_routes.answer(state, caller, team, id, guess)
+  forecast_routes.forecast(state, caller, team, id, query)
 }
 
-pub fn designing(state: State, caller: SignedIn<Text>, team: Str, goal: Goal) -> Design {
-  claim succeeds == (may_see(state, caller, team) and goal.baseline + goal.lift <= 1_000_000)
+pub fn design(state: State, caller: SignedIn<Text>, team: Str, query: DesignQuery) -> Design {
+  claim succeeds == (may_see(state, caller, team) and query.baseline + query.lift <= 1_000_000)
   claim if succeeds {
-    result.stake == (goal.stake else min(budget_of(state, team), 100_000))
+    result.stake == (query.stake else min(budget_of(state, team), 100_000))
       and result.is_affordable == (1 <= result.stake <= budget_of(state, team))
   }
 
-  spec power = goal.power else 800_000
+  spec power = query.power else 800_000
   claim if succeeds {
-    rates = Rates { baseline: goal.baseline, lift: goal.lift }
-    result.looks == design.suggest(goal.looks, result.stake, rates, power)?.looks
+    rates = Rates { baseline: query.baseline, lift: query.lift }
+    result.looks == design.suggest(query.looks, result.stake, rates, power)?.looks
   }
 
-  // With `staking`, this says that a manager can stake an affordable plan, for exactly its `stake`.
+  // With `stake`'s claims, this says that a manager can stake an affordable plan, for exactly what
+  // it shows.
   claim if succeeds and result.looks is some(looks) {
-    expected = forecast.of(plan_of(looks), [], Rates { baseline: goal.baseline, lift: goal.lift })
-    looks.size == goal.looks
+    expected = forecast.of(plan_of(looks), [], Rates { baseline: query.baseline, lift: query.lift })
+    looks.size == query.looks
       and looks.sum(look => look.stake) == result.stake
       and result.chance == some(expected.chance)
       and result.expected_visitors == some(expected.expected_visitors)
       and expected.chance >= power
   }
 
-  design_routes.answer(state, caller, team, goal)
+  design_routes.design(state, caller, team, query)
 }

@@ -6,17 +6,17 @@ import server/private_rows { Private }
 import server/saved_state { Tx }
 import server/verbs { Verbs }
 import ./access
-import ./paging { Listing, Wanted }
+import ./paging { Listing, PageQuery }
 import ./budget { Budget, Millionths }
 import ./experiment { NewName, RewardPercent }
 import ./queries
 import ./state { database, State, Team }
 
 pub fn add_routes(edit router: http.Router<Text>) {
-  router.write("POST /teams", create)
-  router.read("GET /teams", list)
-  router.read("GET /teams/:team", show)
-  router.write("PUT /teams/:team/grant", set_grant)
+  router.write("POST /teams", handle_create_team)
+  router.read("GET /teams", handle_list_teams)
+  router.read("GET /teams/:team", handle_read_team)
+  router.write("PUT /teams/:team/grant", handle_grant)
 }
 
 pub data TeamView is Json {
@@ -46,7 +46,7 @@ pub fn view(id: Str, team: Team) -> TeamView {
 
 data NewTeam is Json { name: NewName, granted: Millionths, reward_percent: RewardPercent = 50 }
 
-fn create(analyst: Staff<Text>, request: Request, new: NewTeam) -> Response {
+fn handle_create_team(analyst: Staff<Text>, request: Request, new: NewTeam) -> Response {
   database.write(request, analyst, (state, tx) => {
     id = tx.new_id()
     team = Team {
@@ -60,34 +60,38 @@ fn create(analyst: Staff<Text>, request: Request, new: NewTeam) -> Response {
   })
 }
 
-fn list(caller: SignedIn<Text>, request: Request, wanted: Wanted) -> Listing<TeamView> {
-  queries.refuse_unknown(request, wanted)
-  database.read(request, state => read_page(state, caller, wanted))
+fn handle_list_teams(
+  caller: SignedIn<Text>,
+  request: Request,
+  query: PageQuery,
+) -> Listing<TeamView> {
+  queries.refuse_unknown(request, query)
+  database.read(request, state => list_teams(state, caller, query))
 }
 
-pub fn read_page(state: State, caller: SignedIn<Text>, wanted: Wanted) -> Listing<TeamView> {
-  ids = access.visible_teams(state, caller, wanted.from, wanted.size())
-  Listing { items: ids.items.map(id => read_one(state, caller, id)), next: ids.next }
+pub fn list_teams(state: State, caller: SignedIn<Text>, query: PageQuery) -> Listing<TeamView> {
+  ids = access.visible_teams(state, caller, query.from, query.size())
+  Listing { items: ids.items.map(id => read_team(state, caller, id)), next: ids.next }
 }
 
-fn show(caller: SignedIn<Text>, request: Request, team: Str) -> TeamView {
-  database.read(request, state => read_one(state, caller, team))
+fn handle_read_team(caller: SignedIn<Text>, request: Request, team: Str) -> TeamView {
+  database.read(request, state => read_team(state, caller, team))
 }
 
-pub fn read_one(state: State, caller: SignedIn<Text>, team: Str) -> TeamView {
+pub fn read_team(state: State, caller: SignedIn<Text>, team: Str) -> TeamView {
   view(team, access.team(state, access.viewer_for(state, caller, team)))
 }
 
-data Grant is Json { granted: Millionths }
+data NewGrant is Json { granted: Millionths }
 
 // This sets the total and doesn't add to it, so a request that's sent twice grants once.
-fn set_grant(analyst: Staff<Text>, request: Request, team: Str, grant: Grant) -> Response {
+fn handle_grant(analyst: Staff<Text>, request: Request, team: Str, new: NewGrant) -> Response {
   database.write(request, analyst, (state, tx) => {
-    http.json_of(200, change_grant(edit state, tx, team, grant.granted))
+    http.json_of(200, grant(edit state, tx, team, new.granted))
   })
 }
 
-pub fn change_grant(edit state: State, tx: Tx, team: Str, granted: Millionths) -> TeamView {
+pub fn grant(edit state: State, tx: Tx, team: Str, granted: Millionths) -> TeamView {
   var changed = access.team(state, access.writer_for(state, tx, team))
   changed.budget = changed.budget.with_grant(granted)
     else fail error.conflict("The team has already spent more than that.", code: "already_spent")

@@ -149,6 +149,6 @@ pub fn Crew.forecast(self, test_path: Str, rates: Str = usual_rates) -> Reply {
   @manager.get("{test_path}/forecast?{rates}")
 }
 
-pub fn Crew.design(self, goal: Str, rates: Str = usual_rates) -> Reply {
-  @manager.get("{@path}/design?{rates}&{goal}")
+pub fn Crew.design(self, query: Str, rates: Str = usual_rates) -> Reply {
+  @manager.get("{@path}/design?{rates}&{query}")
 }
