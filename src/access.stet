@@ -31,6 +31,16 @@ pub fn writer_for(state: State, tx: Tx, team: Str) -> Viewer {
   admit(state, tx.user_id, tx.role, team)
 }
 
+// For a write that takes a role in the team, which even an analyst has to have.
+pub fn member_for(state: State, tx: Tx, team: Str, role: Role) -> Viewer {
+  viewer = writer_for(state, tx, team)
+  if viewer.role != some(role) {
+    fail error.forbidden("Only the team's {role} may do that.", code: "wrong_role")
+  }
+
+  viewer
+}
+
 // For an analyst's write whose refusal has to tell a member, with 403, from an outsider, with 404.
 pub fn analyst_for(state: State, tx: Tx, team: Str) -> Viewer {
   viewer = writer_for(state, tx, team)
@@ -42,13 +52,6 @@ pub fn analyst_for(state: State, tx: Tx, team: Str) -> Viewer {
 }
 
 pub fn Viewer.team_id(self) -> Str { @reader.owner }
-
-// An analyst can't stake or report either, unless they have that role in the team.
-pub fn Viewer.must_be(self, role: Role) {
-  if @role != some(role) {
-    fail error.forbidden("Only the team's {role} may do that.", code: "wrong_role")
-  }
-}
 
 pub fn Viewer.open<T>(self, stored: Private<T>) -> read T {
   stored.read(@reader) else panic("a row is kept under the id of its own team")

@@ -1,12 +1,11 @@
 // The routes by which managers stake on experiments, and analysts void their false wins.
-import error
 import json { Json }
 import server/http { Created, Reply, Request, Response, SignedIn }
 import server/saved_state { Tx }
 import server/verbs { Verbs }
-import ./access
+import ./access { Viewer }
 import ./books
-import ./experiment { Experiment, NewName, plan_of, Proposal, Status, Verdict }
+import ./experiment { Experiment, NewName, plan_of, Proposal, Refusal, Status, Verdict }
 import ./paging { Listing, PageQuery }
 import ./queries
 import ./state { database, State }
@@ -78,8 +77,7 @@ fn handle_stake(
 }
 
 pub fn stake(edit state: State, tx: Tx, team: Str, id: Str, new: NewExperiment) -> ExperimentView {
-  manager = access.writer_for(state, tx, team)
-  manager.must_be(:manager)
+  manager = access.member_for(state, tx, team, :manager)
   staked = Experiment(new.name, plan_of(new.looks), access.team(state, manager).reward_percent)
   books.add(edit state, manager, id, staked)
   view(id, staked)
@@ -135,12 +133,8 @@ fn handle_restake(
 }
 
 pub fn restake(edit state: State, tx: Tx, team: Str, id: Str, looks: Proposal) -> ExperimentView {
-  manager = access.writer_for(state, tx, team)
-  manager.must_be(:manager)
-  var changed = access.experiment(state, manager, id)
-  changed.restake(plan_of(looks)) catch refusal { fail refusal.to_error() }
-  books.update(edit state, manager, id, changed)
-  view(id, changed)
+  manager = access.member_for(state, tx, team, :manager)
+  change(edit state, manager, id, (edit staked) => staked.restake(plan_of(looks)))
 }
 
 // A canceled experiment stays in the team's list, so that an analyst can see it was planned.
@@ -151,12 +145,8 @@ fn handle_cancel(caller: SignedIn<Text>, request: Request, team: Str, id: Str) -
 }
 
 pub fn cancel(edit state: State, tx: Tx, team: Str, id: Str) -> ExperimentView {
-  manager = access.writer_for(state, tx, team)
-  manager.must_be(:manager)
-  var changed = access.experiment(state, manager, id)
-  changed.cancel() catch refusal { fail refusal.to_error() }
-  books.update(edit state, manager, id, changed)
-  view(id, changed)
+  manager = access.member_for(state, tx, team, :manager)
+  change(edit state, manager, id, (edit staked) => staked.cancel())
 }
 
 fn handle_stop(caller: SignedIn<Text>, request: Request, team: Str, id: Str) -> Response {
@@ -166,12 +156,8 @@ fn handle_stop(caller: SignedIn<Text>, request: Request, team: Str, id: Str) -> 
 }
 
 pub fn stop(edit state: State, tx: Tx, team: Str, id: Str) -> ExperimentView {
-  manager = access.writer_for(state, tx, team)
-  manager.must_be(:manager)
-  var changed = access.experiment(state, manager, id)
-  changed.stop() catch refusal { fail refusal.to_error() }
-  books.update(edit state, manager, id, changed)
-  view(id, changed)
+  manager = access.member_for(state, tx, team, :manager)
+  change(edit state, manager, id, (edit running) => running.stop())
 }
 
 fn handle_void(caller: SignedIn<Text>, request: Request, team: Str, id: Str) -> Response {
@@ -182,17 +168,18 @@ fn handle_void(caller: SignedIn<Text>, request: Request, team: Str, id: Str) -> 
 
 pub fn void(edit state: State, tx: Tx, team: Str, id: Str) -> ExperimentView {
   analyst = access.analyst_for(state, tx, team)
-  var changed = access.experiment(state, analyst, id)
+  change(edit state, analyst, id, (edit won) => won.void())
+}
 
-  // The team may have staked its reward again, and a budget never goes below zero.
-  if changed.reward > access.team(state, analyst).budget.available() {
-    fail error.conflict(
-      "The team's budget doesn't cover the reward to take back. Raise its grant first.",
-      code: "over_budget",
-    )
-  }
-
-  changed.void() catch refusal { fail refusal.to_error() }
-  books.update(edit state, analyst, id, changed)
+// Edits a saved experiment, and saves it along with what that does to the team's budget.
+fn change(
+  edit state: State,
+  writer: Viewer,
+  id: Str,
+  make_edit: fn(edit Experiment) fails Refusal,
+) -> ExperimentView {
+  var changed = access.experiment(state, writer, id)
+  make_edit(edit changed) catch refusal { fail refusal.to_error() }
+  books.update(edit state, writer, id, changed)
   view(id, changed)
 }

@@ -88,8 +88,7 @@ fn handle_report(
 }
 
 pub fn report(edit state: State, tx: Tx, team: Str, id: Str, look: LookNumber, counts: Counts) {
-  pipeline = access.writer_for(state, tx, team)
-  pipeline.must_be(:pipeline)
+  pipeline = access.member_for(state, tx, team, :pipeline)
   var tested = access.experiment(state, pipeline, id)
   if look > tested.plan.size { fail error.not_found() }
   tested.report(look - 1, counts) catch refusal { fail refusal.to_error() }
