@@ -102,9 +102,6 @@ fn handle_read_look(
   id: Str,
   look: LookNumber,
 ) -> VerdictView {
-  // Reading a look saves nothing, so it costs nothing.
-  claim never uses saved_state.Store except [saved_state.Database.read]
-
   database.read(request, state => read_look(state, caller, team, id, look))
 }
 

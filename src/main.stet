@@ -54,7 +54,7 @@ claim before saved_state.Database.read(_, _, _) inside http.run_route {
 
 fn add_routes(edit router: http.Router<Text>) {
   // No GET is added as a write, even as one of several methods, and the compiler checks that any
-  // other route saves nothing.
+  // other route saves nothing. So reading a look again is free.
   claim before http.Router.adds(_, route, _) {
     if route.writes {
       route.text.starts_with("POST /")
