@@ -1,4 +1,6 @@
 // A team's budget of false-alarm probability. All amounts are whole millionths.
+import ./evidence { Chance }
+import ./plans { max_stake }
 
 // Enough for a million false alarms, and small enough for any JSON reader to keep exact.
 pub type Millionths = Int where 0 <= it <= 1_000_000_000_000
@@ -7,6 +9,11 @@ pub type Millionths = Int where 0 <= it <= 1_000_000_000_000
 pub data Budget { granted: Millionths, spent: Millionths = 0 } where spent <= granted
 
 pub fn Budget.available(self) -> Millionths { @granted - @spent }
+
+// The most that a manager could stake now.
+pub fn Budget.largest_stake(self) -> Chance { min(@available(), max_stake) }
+
+pub fn Budget.is_affordable(self, stake: Chance) -> Bool { 1 <= stake <= @available() }
 
 // Returns none if the team has already spent more than `granted`.
 pub fn Budget.with_grant(self, granted: Millionths) -> Budget? {

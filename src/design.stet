@@ -1,9 +1,7 @@
 // Suggests a plan that has a wanted chance of finding a lift.
 import ./evidence { Chance, Visitors }
-import ./experiment { max_stake, plan_of, Proposal, ProposedLook }
 import ./forecast { Forecast, Rates }
-
-pub type LookCount = Int where 1 <= it <= 100
+import ./plans { LookCount, max_stake, plan_of, Proposal, ProposedLook }
 
 const max_visitors = 1_000_000_000
 

@@ -3,11 +3,9 @@ import json { Json }
 import server/http { Request, SignedIn }
 import server/verbs { Verbs }
 import ./access
-import ./design { LookCount }
-import ./estimate_routes { is_affordable, largest_stake, NewStake }
+import ./design
 import ./evidence { Chance, million }
-import ./experiment { Proposal }
-import ./forecast { checked_rates }
+import ./plans { LookCount, NewStake, Proposal }
 import ./queries
 import ./state { database, State }
 
@@ -47,13 +45,13 @@ fn handle_design(
 }
 
 pub fn design(state: State, caller: SignedIn<Text>, team: Str, query: DesignQuery) -> Design {
-  rates = checked_rates(query.baseline, query.lift)
+  rates = queries.checked_rates(query.baseline, query.lift)
   funds = access.team(state, access.viewer_for(state, caller, team)).budget
-  stake = query.stake else largest_stake(funds)
+  stake = query.stake else funds.largest_stake()
   found = design.suggest(query.looks, stake, rates, query.power else 800_000)
   Design {
     stake,
-    is_affordable: is_affordable(funds, stake),
+    is_affordable: funds.is_affordable(stake),
     looks: found?.looks,
     chance: found?.forecast.chance,
     expected_visitors: found?.forecast.expected_visitors,

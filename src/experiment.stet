@@ -1,65 +1,12 @@
 // An experiment, what's staked on it, and the verdict of each look at its results.
 import error
-import json { Json }
 import server/store
-import ./evidence { Chance, Counts, million, Visitors }
-
-// A saved `Name` may not be legible, if it was given before that was asked.
-pub type Name = Text where 1 <= it.char_count() <= 200, "must have 1 to 200 characters"
-
-// A name as it's sent, for a new team or experiment.
-pub type NewName = Name where is_legible(it), "can't be all white space or have a control character"
-
-// Whether the name has more than white space, and no control character.
-pub fn is_legible(name: Str) -> Bool {
-  not name.chars.all(c => c.is_space())
-    and not name.chars.any(c => c is '\u{0}'..='\u{1f}' | '\u{7f}'..='\u{9f}')
-}
-
-// The most that can be newly staked on one experiment. A false alarm is rewarded like any win, so
-// larger stakes would buy more false alarms than were granted.
-pub const max_stake = 100_000
-
-// A saved `Stake` or `Plan` may be over `max_stake`, if it was bought before there was a ceiling.
-pub type Stake = Int where 1 <= it <= million
+import ./evidence { Chance, Counts }
+import ./names { Name }
+import ./plans { Plan, Stake }
 
 // The share of its stake that a discovery earns back.
 pub type RewardPercent = Int where 1 <= it <= 99
-
-// A look may be taken once each arm has had `visitors`. Its stake is its threshold.
-pub data PlannedLook is Json { visitors: Visitors, stake: Stake }
-
-pub type Plan = List<PlannedLook>
-  where 1 <= it.size <= 100, "must have 1 to 100 looks",
-    it.sum(look => look.stake) <= million, "can't stake more than 1000000 in all",
-    every i in 1..it.size { it[i - 1].visitors < it[i].visitors },
-    "must each have more visitors than the last"
-
-// Its stake has no limit of its own, so that however large it is, the refusal gives the ceiling.
-pub data ProposedLook is Json { visitors: Visitors, stake: ProposedStake }
-
-type ProposedStake = Int where it >= 1
-
-// A plan as a manager sends it, for a new experiment or a changed one.
-pub type Proposal = List<ProposedLook>
-  where 1 <= it.size <= 100, "must have 1 to 100 looks",
-    it.all(look => look.stake <= max_stake) and it.sum(look => look.stake) <= max_stake,
-    "can't stake more than 100000 in all",
-    every i in 1..it.size { it[i - 1].visitors < it[i].visitors },
-    "must each have more visitors than the last"
-
-pub fn plan_of(proposal: Proposal) -> Plan {
-  claim never panics
-  claim terminates
-  claim result.size == proposal.size
-  claim every i, look in result {
-    look.visitors == proposal[i].visitors and look.stake == proposal[i].stake
-  }
-
-  claim result.sum(look => look.stake) == proposal.sum(look => look.stake)
-
-  proposal.map(look => PlannedLook { visitors: look.visitors, stake: look.stake })
-}
 
 // What a look found. The verdict is kept, so it stands even if a later release tests differently.
 pub data Outcome { counts: Counts, p_value: Chance, is_win: Bool }

@@ -1,4 +1,6 @@
+import ./evidence { million }
 import ./helpers { counts }
+import ./plans { PlannedLook }
 
 // Each look is given as its visitors and its stake.
 fn planned(looks: [(Int, Int)]) -> Experiment {

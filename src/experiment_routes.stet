@@ -5,8 +5,10 @@ import server/saved_state { Tx }
 import server/verbs { Verbs }
 import ./access { Viewer }
 import ./books
-import ./experiment { Experiment, NewName, plan_of, Proposal, Refusal, Status, Verdict }
+import ./experiment { Experiment, Refusal, Status, Verdict }
+import ./names { NewName }
 import ./paging { Listing, PageQuery }
+import ./plans { plan_of, Proposal }
 import ./queries
 import ./state { database, State }
 

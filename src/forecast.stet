@@ -1,23 +1,13 @@
 // How an experiment is likely to end, if its new visitors buy at given rates.
-import error
 import json { Json }
 import ./evidence { Arm, Chance, Counts, million, Visitors }
-import ./experiment { judge, Outcome, Plan, PlannedLook }
+import ./experiment { judge, Outcome }
+import ./plans { Plan, PlannedLook }
 import ./prospect { Growth, Prospect }
 import ./undecided { Undecided }
 
 // The control's purchase rate, and the variant's rise above it.
 pub data Rates { baseline: Chance, lift: Chance } where baseline + lift <= million
-
-// A query's own `where` can't say which field to change, so its rates are checked here.
-pub fn checked_rates(baseline: Chance, lift: Chance) -> Rates {
-  if baseline + lift > million {
-    refusal = error.bad_request("baseline and lift can't add up to more than 1000000")
-    fail error.with_field(refusal, "lift")
-  }
-
-  Rates { baseline, lift }
-}
 
 // The chance that the experiment is won at this look. Clients count looks from 1.
 pub data LookChance { look: Int, chance: Int }

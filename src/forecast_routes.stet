@@ -4,7 +4,7 @@ import server/http { Request, SignedIn }
 import server/verbs { Verbs }
 import ./access
 import ./evidence { Chance }
-import ./forecast { checked_rates, Forecast }
+import ./forecast { Forecast }
 import ./queries
 import ./state { database, State }
 
@@ -32,7 +32,7 @@ pub fn forecast(
   id: Str,
   query: ForecastQuery,
 ) -> Forecast {
-  rates = checked_rates(query.baseline, query.lift)
+  rates = queries.checked_rates(query.baseline, query.lift)
   tested = access.experiment(state, access.viewer_for(state, caller, team), id)
   if tested.status() is not (:planned | :running) {
     fail error.conflict("The experiment has finished.", code: "finished")

@@ -7,7 +7,7 @@ import server/saved_state { Tx }
 import server/verbs { Verbs }
 import ./access
 import ./books
-import ./estimate_routes { Estimate, next_test }
+import ./estimate { Estimate, next_test }
 import ./evidence { Counts }
 import ./experiment { Experiment, Verdict }
 import ./state { database, State, Team }

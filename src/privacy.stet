@@ -9,12 +9,13 @@ import server/store
 import ./design_routes { DesignQuery }
 import ./estimate_routes { EstimateQuery }
 import ./evidence { Counts }
-import ./experiment { Experiment, Proposal }
+import ./experiment { Experiment }
 import ./experiment_routes { ExperimentView, NewExperiment }
 import ./forecast_routes { ForecastQuery }
 import ./look_routes { LookNumber }
 import ./member_routes
 import ./paging { Listing, PageQuery }
+import ./plans { Proposal }
 import ./state { analyst_role, State, Team }
 import ./team_routes
 

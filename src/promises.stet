@@ -9,13 +9,14 @@ import server/saved_state { Tx }
 import ./budget { Millionths }
 import ./design
 import ./design_routes { Design, DesignQuery }
-import ./estimate_routes { Estimate, EstimateQuery }
+import ./estimate { Estimate }
+import ./estimate_routes { EstimateQuery }
 import ./evidence { Counts }
-import ./experiment { plan_of, Proposal }
 import ./experiment_routes { ExperimentView, NewExperiment }
 import ./forecast { Forecast, Rates }
 import ./forecast_routes { ForecastQuery }
 import ./look_routes { LookNumber, VerdictView }
+import ./plans { plan_of, Proposal }
 import ./state { analyst_role, Role, State }
 import ./team_routes { TeamView }
 

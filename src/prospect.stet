@@ -1,8 +1,8 @@
 // How likely one look is to pass its stake, leaving the other looks aside. No verdict depends on
 // it.
 import ./evidence { Chance, million, odds_of_one_more, Purchases, Visitors }
-import ./experiment { Stake }
 import ./normal
+import ./plans { Stake }
 
 // An arm as it will be at a look. `newcomers` of its visitors are still to come, and each of those
 // buys at `rate`. The others have made `purchases`.

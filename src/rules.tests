@@ -1,6 +1,7 @@
 // These tests break each rule in rules.stet on purpose. The routes never do, so nothing else
 // would notice if a rule were weakened.
 import ./helpers { counts }
+import ./plans { PlannedLook }
 
 // Returns the name of the rule that refuses this edit, or "" if none does. The user "analyst" has
 // that role.
@@ -49,7 +50,7 @@ fn red_team(granted: Int = 1_000) -> State {
 }
 
 fn staked(stake: Int, reward_percent: Int = 50) -> Experiment {
-  Experiment("Test", [experiment.PlannedLook { visitors: 10, stake }], reward_percent)
+  Experiment("Test", [PlannedLook { visitors: 10, stake }], reward_percent)
 }
 
 fn reported(stake: Int, purchases: Int) -> Experiment {
@@ -66,7 +67,7 @@ fn canceled(stake: Int) -> Experiment {
 
 // An experiment of three looks, of which `taken` have been reported with no win.
 fn under_way(taken: Int, is_stopped: Bool = false) -> Experiment {
-  looks = [10, 20, 30].map(visitors => experiment.PlannedLook { visitors, stake: 100 })
+  looks = [10, 20, 30].map(visitors => PlannedLook { visitors, stake: 100 })
   var tested = Experiment("Test", looks, 50)
   for look in 0..taken { tested.report(look, counts((30, 1), (30, 1))) }
   if is_stopped { tested.stop() }
@@ -226,7 +227,7 @@ test "a larger stake from before the ceiling can be tested or canceled, but not 
   expect broken_by_saving(bought, "pipeline", reported(500_000, 9)) == ""
   expect broken_by_saving(bought, "manager", canceled(500_000)) == ""
 
-  later = Experiment("Test", [experiment.PlannedLook { visitors: 20, stake: 500_000 }], 50)
+  later = Experiment("Test", [PlannedLook { visitors: 20, stake: 500_000 }], 50)
   expect broken_by_saving(bought, "manager", later) == "a new stake is at most 10%"
 }
 

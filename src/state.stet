@@ -5,7 +5,9 @@ import server/private_rows { Private }
 import server/saved_state { Tx }
 import server/store
 import ./budget { Budget }
-import ./experiment { Experiment, is_legible, max_stake, Name, RewardPercent }
+import ./experiment { Experiment, RewardPercent }
+import ./names { is_legible, Name }
+import ./plans { max_stake }
 
 // The account role of analysts, who oversee every team. Everyone else has role 0.
 pub const analyst_role = 1

@@ -6,9 +6,10 @@ import server/private_rows { Private }
 import server/saved_state { Tx }
 import server/verbs { Verbs }
 import ./access
-import ./paging { Listing, PageQuery }
 import ./budget { Budget, Millionths }
-import ./experiment { NewName, RewardPercent }
+import ./experiment { RewardPercent }
+import ./names { NewName }
+import ./paging { Listing, PageQuery }
 import ./queries
 import ./state { database, State, Team }
 
