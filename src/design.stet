@@ -1,9 +1,7 @@
 // Suggests a plan that has a wanted chance of finding a lift.
-import ./evidence { Chance, Visitors }
+import ./evidence { Chance, max_visitors, Visitors }
 import ./forecast { Forecast, Rates }
 import ./plans { LookCount, max_stake, plan_of, Proposal, ProposedLook }
-
-const max_visitors = 1_000_000_000
 
 pub data Suggestion { looks: Proposal, forecast: Forecast }
 
@@ -11,6 +9,7 @@ pub data Suggestion { looks: Proposal, forecast: Forecast }
 pub fn suggest(looks: LookCount, stake: Chance, rates: Rates, power: Chance) -> Suggestion? {
   require stake <= max_stake
 
+  // This has its own figure for the most visitors, so that a slip in the limit would show.
   claim (result is none)
     == (stake < looks or trial(looks, stake, 1_000_000_000 / looks, rates).forecast.chance < power)
   claim if result is some(found) {

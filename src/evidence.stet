@@ -7,8 +7,11 @@ pub const million = 1_000_000
 // A probability, in whole millionths.
 pub type Chance = Int where 0 <= it <= million
 
-pub type Visitors = Int where 1 <= it <= 1_000_000_000
-pub type Purchases = Int where 0 <= it <= 1_000_000_000
+// In one arm.
+pub const max_visitors = 1_000_000_000
+
+pub type Visitors = Int where 1 <= it <= max_visitors
+pub type Purchases = Int where 0 <= it <= max_visitors
 
 // `purchases` counts the visitors who bought, each of them once.
 pub data Arm { visitors: Visitors, purchases: Purchases }

@@ -8,7 +8,10 @@ pub const max_stake = 100_000
 
 pub type NewStake = Int where 1 <= it <= max_stake
 
-pub type LookCount = Int where 1 <= it <= 100
+// A `where`'s message can't name a constant, so those below write this and `max_stake` out.
+const max_looks = 100
+
+pub type LookCount = Int where 1 <= it <= max_looks
 
 // A saved `Stake` or `Plan` may be over `max_stake`, if it was bought before there was a ceiling.
 pub type Stake = Int where 1 <= it <= million
@@ -17,7 +20,7 @@ pub type Stake = Int where 1 <= it <= million
 pub data PlannedLook is Json { visitors: Visitors, stake: Stake }
 
 pub type Plan = List<PlannedLook>
-  where 1 <= it.size <= 100, "must have 1 to 100 looks",
+  where 1 <= it.size <= max_looks, "must have 1 to 100 looks",
     it.sum(look => look.stake) <= million, "can't stake more than 1000000 in all",
     every i in 1..it.size { it[i - 1].visitors < it[i].visitors },
     "must each have more visitors than the last"
@@ -29,7 +32,7 @@ type ProposedStake = Int where it >= 1
 
 // A plan as a manager sends it, for a new experiment or a changed one.
 pub type Proposal = List<ProposedLook>
-  where 1 <= it.size <= 100, "must have 1 to 100 looks",
+  where 1 <= it.size <= max_looks, "must have 1 to 100 looks",
     it.all(look => look.stake <= max_stake) and it.sum(look => look.stake) <= max_stake,
     "can't stake more than 100000 in all",
     every i in 1..it.size { it[i - 1].visitors < it[i].visitors },

@@ -1,6 +1,7 @@
 // Estimates how small a lift a test could detect. It uses the normal approximation with a
 // continuity correction, which is the usual one for Fisher's test. No verdict depends on it.
 import ./evidence { Arm, Chance, Counts, million, Visitors }
+import ./normal
 
 // A normal variable is under this many standard deviations four times in five.
 const z_of_power = 0.8416212335729143
@@ -42,8 +43,7 @@ fn is_detectable(visitors: Visitors, baseline: Chance, lift: Chance, stake: Chan
 
   // Four tests in five would see at least this lift, after the continuity correction.
   seen = fraction(lift) - z_of_power * spread_if_real - 1.0 / n
-  p_value = (seen / spread_if_luck / (2.0).sqrt()).erfc() / 2.0
-  seen > 0.0 and p_value < fraction(stake)
+  seen > 0.0 and normal.chance_above(seen / spread_if_luck) < fraction(stake)
 }
 
 fn fraction(chance: Chance) -> F64 { F64(chance) / F64(million) }
