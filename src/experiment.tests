@@ -1,5 +1,5 @@
 import ./evidence { million }
-import ./helpers { counts }
+import ./helpers { chance_of_buyers, counts }
 import ./plans { PlannedLook }
 
 // Each look is given as its visitors and its stake.
@@ -91,15 +91,10 @@ test "a canceled experiment takes no results" {
   expect tested.report(0, counts((100, 0), (100, 100))) fails :canceled
 }
 
-// The chance that `purchases` of ten visitors buy, if each does so at `rate`.
-fn chance_of(purchases: Int, rate: F64) -> F64 {
-  ways = [1, 10, 45, 120, 210, 252, 210, 120, 45, 10, 1][purchases]
-  F64(ways) * rate.powi(purchases) * (1.0 - rate).powi(10 - purchases)
-}
-
 // This is what the whole service is for. It adds up every way that two looks could go.
 test "a variant that's no different wins no more often than was staked" {
-  (rate, stake) = (each(0.1, 0.5, 0.8), each(1_000, 25_000, 200_000))
+  (rate, stake) = (each(100_000, 500_000, 800_000), each(1_000, 25_000, 200_000))
+  chances = List.filled_by(11, buyers => chance_of_buyers(buyers, 10, rate))
   var false_alarms = 0.0
   for control in 0..=10 {
     for variant in 0..=10 {
@@ -111,8 +106,8 @@ test "a variant that's no different wins no more often than was staked" {
           totals = counts((20, control + more_control), (20, variant + more_variant))
           if not second.is_won() { second.report(1, totals) }
           if not second.is_won() { continue }
-          false_alarms += chance_of(control, rate) * chance_of(variant, rate)
-            * chance_of(more_control, rate) * chance_of(more_variant, rate)
+          false_alarms += chances[control] * chances[variant] * chances[more_control]
+            * chances[more_variant]
         }
       }
     }

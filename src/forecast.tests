@@ -105,7 +105,7 @@ fn close_race(
   Case { looks, baseline, lift, seen }
 }
 
-// The ticket allows 20000.
+// README.md promises 20000, and these tests hold a forecast to half of that.
 test "with 100 new buyers and non-buyers, each chance is within 10000 of the real test's" {
   set_time_limit(120s)
   var rng = random.new(each(0..4))
@@ -115,7 +115,7 @@ test "with 100 new buyers and non-buyers, each chance is within 10000 of the rea
   }
 }
 
-test "so is each of a hundred looks', however close together they come" {
+test "each chance of a hundred looks is within 10000, however close together they come" {
   set_time_limit(120s)
   step = each(1, 10)
   looks = List.filled_by(100, i => (250 + i * step, 1_000))
@@ -140,7 +140,7 @@ fn crowded_race(edit rng: random.Rng) -> Case {
   case
 }
 
-test "so is each chance of many close looks, whatever their stakes" {
+test "each chance of many close looks is within 10000, whatever their stakes" {
   set_time_limit(120s)
   var rng = random.new(each(0..8))
   for _ in 0..2 {
@@ -178,7 +178,7 @@ fn draw_buyers(edit rng: random.Rng, visitors: Int, rate: Int) -> Int {
   (n * p + rng.normal() * (n * p * (1.0 - p)).sqrt()).round().to_int_clamped(0, visitors)
 }
 
-test "so is each chance with thousands of buyers, either side of where counting stops" {
+test "each chance is within 10000 with thousands of buyers, either side of where counting stops" {
   set_time_limit(120s)
   var rng = random.new(each(0..8))
   case = close_race(edit rng, pick(edit rng, [4_000, 8_000]))

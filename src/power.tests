@@ -1,27 +1,12 @@
-import ./helpers { counts }
-
-// The chance of each number of purchases, leaving out those that are too rare to matter.
-fn likely_purchases(visitors: Int, rate: F64) -> List<(Int, F64)> {
-  // The chance that nobody buys could otherwise be too small for a float.
-  if rate > 0.5 {
-    return likely_purchases(visitors, 1.0 - rate).map(((rest, chance)) => (visitors - rest, chance))
-  }
-
-  var likely = List<(Int, F64)>(), chance = (1.0 - rate).powi(visitors)
-  for purchases in 0..=visitors {
-    if chance > 1e-5 { likely.push((purchases, chance)) }
-    chance *= F64(visitors - purchases) / F64(purchases + 1) * rate / (1.0 - rate)
-  }
-
-  likely
-}
+import ./helpers { counts, likely_buyers }
 
 // How often the service's own test would find the estimated lift, over every likely outcome.
 fn true_power(visitors: Int, baseline: Int, stake: Int) -> F64 {
   lift = detectable_lift(visitors, baseline, stake) else panic("no lift is detectable")
+  variant_buyers = likely_buyers(visitors, baseline + lift)
   var power = 0.0
-  for (control, control_chance) in likely_purchases(visitors, F64(baseline) / 1e6) {
-    for (variant, variant_chance) in likely_purchases(visitors, F64(baseline + lift) / 1e6) {
+  for (control, control_chance) in likely_buyers(visitors, baseline) {
+    for (variant, variant_chance) in variant_buyers {
       seen = counts((visitors, control), (visitors, variant))
       if seen.p_value() < stake and seen.variant_leads() {
         power += control_chance * variant_chance

@@ -1,5 +1,5 @@
 import random
-import ./helpers { counts, likely_buyers }
+import ./helpers { counts, likely_buyers, pick }
 
 // Puts every likely outcome to the service's own test.
 fn real_chance(prospect: Prospect, stake: Int) -> F64 {
@@ -77,14 +77,14 @@ test "a close race among a billion visitors has the real test's chance" {
 test "where the approximation takes over, it's within 0.004 of counting" {
   var rng = random.new(1), telling = 0
   for _ in 0..2_000 {
-    rate = [100, 50_000, 500_000, 990_000][rng.below(4)]
+    rate = pick(edit rng, [100, 50_000, 500_000, 990_000])
     newcomers = 10_000 * million * million / (rate * (million - rate))
 
     // The variant's rate is up to 6% of its buyers or non-buyers higher. Either arm may have had a
     // head start, and may need no new visitors.
     var arms = [fresh(newcomers, rate), fresh(newcomers, rate)]
     arms[1].rate += rng.below(min(rate, million - rate) * 6 / 100)
-    seen = [0, newcomers / 2, newcomers, 4 * newcomers][rng.below(4)]
+    seen = pick(edit rng, [0, newcomers / 2, newcomers, 4 * newcomers])
     edit ahead = arms[rng.below(2)]
     ahead = Growth {
       visitors: max(newcomers, seen),
@@ -94,7 +94,7 @@ test "where the approximation takes over, it's within 0.004 of counting" {
     }
 
     prospect = Prospect { control: arms[0], variant: arms[1] }
-    threshold = [1e-6, 0.001, 0.05, 0.5, 0.9, 1.0][rng.below(6)]
+    threshold = pick(edit rng, [1e-6, 0.001, 0.05, 0.5, 0.9, 1.0])
     counted = prospect.counted_chance(threshold)
     expect (prospect.approximate_chance(threshold) - counted).abs() < 0.004
     if 0.1 < counted < 0.9 { telling += 1 }
