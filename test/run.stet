@@ -3,7 +3,7 @@
 import exec
 import json { Json }
 import web
-import ./service { enter, password, put, start }
+import ./service { enter, password, post, put, start, stop }
 
 data Made is Json { id: Text }
 data Verdict is Json { verdict: Text, p_value: Int, reward: Int, budget: Int }
@@ -79,11 +79,11 @@ fn main() {
     panic("the win is wrong or lost")
   }
 
-  _ = analyst.request("/teams/{team}/experiments/{id}/void", web.Request { method: "POST" })
+  _ = post(analyst, "/teams/{team}/experiments/{id}/void")
   voided = manager.get_json<Verdict>("/teams/{team}/experiments/{id}/looks/100")
   if voided != Verdict { ..last, reward: 0, budget: 999_999_900_000 } {
     panic("voiding didn't take back just the reward")
   }
 
-  if exec.stop(server, :term, 10s) is not :exited(0) { panic("the server didn't stop cleanly") }
+  stop(server)
 }

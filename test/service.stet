@@ -1,7 +1,6 @@
 // How the scripts start and call the built server. Each starts in an empty folder, with the
 // program's path in PROGRAM and its address in URL.
 import exec
-import io
 import json { Json }
 import settings
 import web
@@ -42,13 +41,10 @@ pub fn put(client: web.Client, path: Url, body: Str) -> web.Response {
   client.request(path, web.Request { method: "PUT", body: :bytes("application/json", body) })
 }
 
-// Runs `scene` as the manager max and the pipeline etl, on a fresh copy of an old release's data.
-pub fn on_old_data<E>(old_files: [(Str, [u8])], scene: fn(web.Client, web.Client) fails E) {
-  io.make_folders("data")
-  for name in io.list_names("data") { io.remove("data/{name}") }
-  for (name, contents) in old_files { io.save("data/{name}", contents) }
+pub fn post(client: web.Client, path: Url) -> web.Response {
+  client.request(path, web.Request { method: "POST" })
+}
 
-  server = start()
-  scene(enter("/login", "max").0, enter("/login", "etl").0)
+pub fn stop(server: exec.Child) {
   if exec.stop(server, :term, 10s) is not :exited(0) { panic("the server didn't stop cleanly") }
 }
