@@ -3,7 +3,7 @@ import error
 import server/private_rows { Private }
 import ./access { Viewer }
 import ./experiment { Experiment }
-import ./state { State }
+import ./state { State, Team }
 
 // What a team is charged for, and what it's told if its budget falls short. It may have staked a
 // reward again by the time that the win is voided.
@@ -13,24 +13,52 @@ table Purpose | shortfall: error.Sentence {
 }
 
 pub fn add(edit state: State, viewer: Viewer, id: Str, added: Experiment) {
-  charge(edit state, viewer, added.cost(), :stake)
+  payer = charge(state, viewer, added.cost(), :stake)
+  state.teams.put(viewer.team_id(), Private(viewer.team_id(), payer))
   state.experiments.insert((viewer.team_id(), id), Private(viewer.team_id(), added))
 }
 
 // Charges or credits the team for the change in the experiment's cost.
 pub fn update(edit state: State, viewer: Viewer, id: Str, changed: Experiment) {
   paid = access.experiment(state, viewer, id).cost()
-  charge(edit state, viewer, changed.cost() - paid, if changed.is_voided { :void } else { :stake })
-  state.experiments.put((viewer.team_id(), id), Private(viewer.team_id(), changed))
-
-  // Without this step, the proof that a reported look balances the books runs out of search.
-  prove state.balances_since(old state)
+  purpose: Purpose = if changed.is_voided { :void } else { :stake }
+  payer = charge(state, viewer, changed.cost() - paid, purpose)
+  save(edit state, viewer.team_id(), id, payer, changed)
 }
 
-fn charge(edit state: State, viewer: Viewer, amount: Int, purpose: Purpose) {
+// Returns the team as it is once it has paid.
+fn charge(state: State, viewer: Viewer, amount: Int, purpose: Purpose) -> Team {
   var team = access.team(state, viewer)
   team.budget = team.budget.after_charge(amount)
     else fail error.conflict(purpose.shortfall, code: "over_budget")
 
-  state.teams.put(viewer.team_id(), Private(viewer.team_id(), team))
+  team
+}
+
+// This is a function of its own for the proofs of the rules. Its claims are proved once, here, and
+// without them the search runs out for a restake or a report, where there's much more to look at.
+fn save(edit state: State, team: Str, id: Str, take payer: Team, take changed: Experiment) {
+  proved require state.experiments.row((team, id))?.owner == some(team)
+  proved require state.team(team) is some(unpaid)
+    and state.experiment(team, id) is some(was)
+    and payer.name == unpaid.name
+    and payer.reward_percent == unpaid.reward_percent
+    and payer.budget.granted == unpaid.budget.granted
+    and payer.budget.spent - unpaid.budget.spent == changed.cost() - was.cost()
+
+  claim state.balances_since(old state)
+  claim (old state).team(team) is some(unpaid)
+    and state.team(team) is some(paid)
+    and paid.name == unpaid.name
+    and paid.reward_percent == unpaid.reward_percent
+    and paid.budget.granted == unpaid.budget.granted
+
+  // The claims hide the body from callers, so they have to say all that it does.
+  claim state.teams.differs_only_at((old state).teams, team)
+  claim identical(state.teams.row(team), some(Private(team, old payer)))
+  claim state.experiments.differs_only_at((old state).experiments, (team, id))
+  claim identical(state.experiments.row((team, id)), some(Private(team, old changed)))
+
+  state.teams.put(team, Private(team, payer))
+  state.experiments.put((team, id), Private(team, changed))
 }

@@ -82,17 +82,24 @@ fn handle_report(
   counts: Counts,
 ) -> Response {
   database.write(request, caller, (state, tx) => {
-    report(edit state, tx, team, id, look, counts)
-    http.json_of(200, read_look(state, caller, team, id, look))
+    http.json_of(200, report(edit state, tx, team, id, look, counts))
   })
 }
 
-pub fn report(edit state: State, tx: Tx, team: Str, id: Str, look: LookNumber, counts: Counts) {
+pub fn report(
+  edit state: State,
+  tx: Tx,
+  team: Str,
+  id: Str,
+  look: LookNumber,
+  counts: Counts,
+) -> VerdictView {
   pipeline = access.member_for(state, tx, team, :pipeline)
   var tested = access.experiment(state, pipeline, id)
   if look > tested.plan.size { fail error.not_found() }
   tested.report(look - 1, counts) catch refusal { fail refusal.to_error() }
   books.update(edit state, pipeline, id, tested)
+  view(access.team(state, pipeline), tested, look - 1)
 }
 
 fn handle_read_look(

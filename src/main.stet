@@ -1,5 +1,5 @@
 // False Alarm Budget: a service in which product teams pay for experiments out of a budget of
-// false-alarm probability. NOTES.md lists what must always hold, and `State.rules` in state.stet
+// false-alarm probability. NOTES.md lists what must always hold, and `State.rules` in rules.stet
 // enforces that on every change.
 
 import cores

@@ -148,7 +148,14 @@ pub fn void(edit state: State, tx: Tx, team: Str, id: Str) -> ExperimentView {
   experiment_routes.void(edit state, tx, team, id)
 }
 
-pub fn report(edit state: State, tx: Tx, team: Str, id: Str, look: LookNumber, counts: Counts) {
+pub fn report(
+  edit state: State,
+  tx: Tx,
+  team: Str,
+  id: Str,
+  look: LookNumber,
+  counts: Counts,
+) -> VerdictView {
   spec is_pipeline = has_role(old state, tx, team, :pipeline)
   claim if (old state).experiment(team, id) is none { fails }
 
@@ -169,6 +176,13 @@ pub fn report(edit state: State, tx: Tx, team: Str, id: Str, look: LookNumber, c
           and saved.outcomes[look - 1].p_value == counts.p_value()
           and budget_of(state, team) == budget_of(old state, team) + saved.reward
       }
+  }
+
+  claim if succeeds {
+    state.team(team) is some(owner)
+      and state.experiment(team, id) is some(saved)
+      and look <= saved.outcomes.size
+      and result == look_routes.view(owner, saved, look - 1)
   }
 
   look_routes.report(edit state, tx, team, id, look, counts)
